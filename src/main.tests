@@ -45,3 +45,20 @@ test "a credential has to be valid before it expires" {
     expect editor().put("/credentials/old", credential.replace("2030", "2020")).status() == 400
   })
 }
+
+test "credentials are shown, listed in pages and deleted" {
+  with_server(() => {
+    for id in ["c", "a", "b"] { _ = editor().put("/credentials/{id}", credential) }
+    expect reader().get("/credentials/a").body
+      == `{"id":"a","issuer":"Root CA","valid_from":"2020-01-01T00:00:00.000Z","expires_at":"2030-01-01T00:00:00.000Z"}`
+
+    first = reader().get("/credentials?limit=2")
+    expect first.int_at("items.size") == 2 and first.text_at("items.1.id") == "b"
+    second = reader().get("/credentials?limit=2&from={first.text_at("next")}")
+    expect second.text_at("items.0.id") == "c" and second.json_at("next") == "null"
+
+    expect editor().delete("/credentials/a").status() == 204
+    expect editor().delete("/credentials/a").status() == 404
+    expect reader().get("/credentials/a").status() == 404
+  })
+}

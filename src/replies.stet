@@ -1,0 +1,32 @@
+// The replies that every kind of record shares.
+import format { Flat }
+import json { Json }
+import server/http { Response }
+import server/store
+
+// A record as it's sent, with its id beside its own fields.
+pub data Entry<T> { id: Text, record: Flat<T> }
+pub Entry<T: Json> is Json
+
+pub fn entry<T: Copy + Owned>(id: Str, take record: T) -> Entry<T> {
+  Entry { id, record: Flat(record) }
+}
+
+// The reply to a PUT, which is 201 if it added the record.
+pub fn saved<T: Json + Copy + Owned>(id: Str, record: T, is_new: Bool) -> Response {
+  http.json_of(if is_new { 201 } else { 200 }, entry(id, record))
+}
+
+type PageSize = Int where 1 <= it <= 1000
+pub data Paging is http.Query { from: Text = "", limit: PageSize = 100 }
+
+pub data Page<T> { items: List<Entry<T>>, next: Text? }
+pub Page<T: Json> is Json { writes_null = true }
+
+pub fn page<T: Copy + Owned, By: store.Indexes<Text, T>>(
+  rows: store.Table<Text, T, store.InMemory, By>,
+  paging: Paging,
+) -> Page<T> {
+  found = rows.all().page(paging.from, paging.limit, (id, record) => entry(id, record))
+  Page { items: found.items, next: found.next }
+}
