@@ -62,3 +62,25 @@ test "credentials are shown, listed in pages and deleted" {
     expect reader().get("/credentials/a").status() == 404
   })
 }
+
+fn revoke(id: Str, day: Str) -> Int {
+  editor().put("/credentials/{id}/revocation", `{"cutoff":"` + day + `T00:00:00Z"}`).status()
+}
+
+test "a revocation outlasts a correction, and only moves earlier" {
+  with_server(() => {
+    expect revoke("old", "2025-01-01") == 404
+    _ = editor().put("/credentials/old", credential)
+    expect revoke("old", "2025-01-01") == 201
+    expect revoke("old", "2025-01-01") == 200
+    expect revoke("old", "2025-01-02") == 409
+    expect revoke("old", "2024-01-01") == 200
+
+    corrected = editor().put("/credentials/old", credential.replace("2030", "2031"))
+    expect corrected.text_at("revoked_from") == "2024-01-01T00:00:00.000Z"
+
+    expect editor().delete("/credentials/old/revocation").status() == 204
+    expect not reader().get("/credentials/old").contains("revoked_from")
+    expect editor().delete("/credentials/old/revocation").status() == 404
+  })
+}

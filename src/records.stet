@@ -11,7 +11,12 @@ pub type Id = Text
 pub type Label = Text where not it.is_blank() and it.size <= 200, "must be 1 to 200 bytes of text"
 
 // A code signing certificate. It covers signings from `valid_from` up to, but not at, `expires_at`.
-pub data Credential { issuer: Label, valid_from: Moment, expires_at: Moment }
-  where valid_from < expires_at, "must be valid before it expires"
+// `revoked_from` is the cutoff of a revocation that its issuer has published.
+pub data Credential {
+  issuer: Label,
+  valid_from: Moment,
+  expires_at: Moment,
+  revoked_from: Moment? = none,
+} where valid_from < expires_at
 
 pub Credential is Json
