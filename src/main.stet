@@ -11,9 +11,11 @@ import server/saved_state
 import ./access
 import ./credentials
 import ./state { database }
+import ./systems
 
 fn add_routes(edit router: http.Router<Text>) {
   credentials.add_routes(edit router)
+  systems.add_routes(edit router)
   router.health("/healthz", () => true)
 }
 

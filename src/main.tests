@@ -84,3 +84,18 @@ test "a revocation outlasts a correction, and only moves earlier" {
     expect editor().delete("/credentials/old/revocation").status() == 404
   })
 }
+
+const system_table =
+  `{"accepts":[{"issuer":"Root CA","digest":"sha256"}],"timestamp_authorities":["Clock Co"]}`
+
+test "a system's table is recorded, replaced and deleted" {
+  with_server(() => {
+    expect editor().put("/systems/win10", system_table).status() == 201
+    expect editor().put("/systems/win10", system_table.replace("sha256", "sha384")).status() == 200
+    expect editor().put("/systems/win10", system_table.replace("sha256", "SHA-2")).status() == 400
+    expect reader().get("/systems/win10").text_at("accepts.0.digest") == "sha384"
+    expect reader().get("/systems").int_at("items.size") == 1
+    expect editor().delete("/systems/win10").status() == 204
+    expect reader().get("/systems/win10").status() == 404
+  })
+}

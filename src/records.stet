@@ -20,3 +20,16 @@ pub data Credential {
 } where valid_from < expires_at
 
 pub Credential is Json
+
+pub type Digest = md5 | sha1 | sha256 | sha384 | sha512
+
+// A row of a system's table, which accepts signings with this digest by this issuer's credentials.
+// `signed_before` is for a digest or an issuer that the system has retired.
+pub data Accepted { issuer: Label, digest: Digest, signed_before: Moment? = none }
+
+pub type AcceptedRows = List<Accepted> where it.size <= 50, "must have at most 50 rows"
+pub type Authorities = List<Label> where it.size <= 50, "must have at most 50 names"
+
+// An operating system. It takes no notice of a timestamp from an authority that isn't listed.
+pub data System { accepts: AcceptedRows, timestamp_authorities: Authorities }
+pub System is Json
