@@ -46,6 +46,7 @@ fn put(editor: Staff<Text>, request: Request, id: Id, sent: SentCredential) -> R
 fn delete(editor: Staff<Text>, request: Request, id: Id) -> Response {
   database.write(request, editor, (state, _) => {
     _ = error.found(state.credentials.get(id))
+    if state.is_credential_in_use(id) { fail replies.in_use() }
     state.credentials.remove(id)
     http.empty(204)
   })

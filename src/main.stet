@@ -10,12 +10,14 @@ import server/http
 import server/saved_state
 import ./access
 import ./credentials
+import ./files
 import ./state { database }
 import ./systems
 
 fn add_routes(edit router: http.Router<Text>) {
   credentials.add_routes(edit router)
   systems.add_routes(edit router)
+  files.add_routes(edit router)
   router.health("/healthz", () => true)
 }
 

@@ -1,6 +1,8 @@
 // These tests run the real server on a simulated network, disk and clock, which starts at
 // 2027-03-01.
-import server/scenarios { TestClient, anonymous, as_user, kill, start }
+import json
+import tasks
+import server/scenarios { Reply, TestClient, anonymous, as_user, kill, start }
 
 with scenarios
 
@@ -97,5 +99,78 @@ test "a system's table is recorded, replaced and deleted" {
     expect reader().get("/systems").int_at("items.size") == 1
     expect editor().delete("/systems/win10").status() == 204
     expect reader().get("/systems/win10").status() == 404
+  })
+}
+
+fn timestamp_on(day: Str) -> Text { `{"authority":"Clock Co","time":"` + day + `T00:00:00Z"}` }
+
+// Records a file with one signing, which has a timestamp unless `day` is none.
+fn put_file(id: Str, signer: Str, day: Str?, contains: List<Text> = []) -> Reply {
+  timestamp = if day is some(stamped) { timestamp_on(stamped) } else { "null" }
+  signing = `{"credential":"` + signer + `","digest":"sha256","timestamp":` + timestamp + "}"
+  editor()
+    .put("/files/{id}", `{"signings":[` + signing + `],"contains":` + json.encode(contains) + "}")
+}
+
+test "a file can only refer to what's recorded, so none contains itself" {
+  with_server(() => {
+    unsigned = put_file("driver", "old", none)
+    expect unsigned.status() == 422 and unsigned.text_at("field") == "signings[0].credential"
+
+    _ = editor().put("/credentials/old", credential)
+    expect put_file("driver", "old", none).int_at("level") == 0
+    circular = put_file("package", "old", none, ["driver", "package"])
+    expect circular.status() == 422 and circular.text_at("field") == "contains[1]"
+    expect put_file("package", "old", none, ["driver", "driver"]).status() == 400
+    expect put_file("package", "old", none, ["driver"]).int_at("level") == 1
+    expect put_file("setup", "old", none, ["package", "driver"]).int_at("level") == 2
+    expect put_file("driver", "old", none, ["setup"]).status() == 409
+  })
+}
+
+test "a file can be sent twice, but can't change" {
+  with_server(() => {
+    _ = editor().put("/credentials/old", credential)
+    expect put_file("driver", "old", "2021-01-01").status() == 201
+    expect put_file("driver", "old", "2021-01-01").status() == 200
+    expect put_file("driver", "old", "2020-06-01").text_at("error") == "unchangeable"
+    expect reader().get("/files/driver").text_at("signings.0.timestamp.time").starts_with("2021")
+  })
+}
+
+test "a file may be signed twice by one credential" {
+  with_server(() => {
+    _ = editor().put("/credentials/old", credential)
+    both =
+      `{"signings":[{"credential":"old","digest":"sha1"},{"credential":"old","digest":"sha256"}]}`
+    expect editor().put("/files/driver", both).status() == 201
+    expect editor().delete("/files/driver").status() == 204
+    expect editor().delete("/credentials/old").status() == 204
+  })
+}
+
+test "what a file refers to can't be deleted" {
+  with_server(() => {
+    _ = editor().put("/credentials/old", credential)
+    _ = put_file("driver", "old", none)
+    _ = put_file("package", "old", none, ["driver"])
+    expect editor().delete("/credentials/old").text_at("error") == "in_use"
+    expect editor().delete("/files/driver").text_at("error") == "in_use"
+    for path in ["/files/package", "/files/driver", "/credentials/old"] {
+      expect editor().delete(path).status() == 204
+    }
+  })
+}
+
+test "when a file is deleted just as it's put in a package, only one of the two happens" {
+  with_server(() => {
+    _ = editor().put("/credentials/old", credential)
+    _ = put_file("driver", "old", none)
+    statuses = simulate(only: [], () => tasks.map_index(2, i => {
+      if i == 0 { return signed_in("bo").delete("/files/driver").status() }
+      put_file("package", "old", none, ["driver"]).status()
+    }))
+
+    expect statuses == [204, 422] or statuses == [409, 201]
   })
 }

@@ -8,6 +8,10 @@ pub type Id = Text
   where 1 <= it.size <= 100 and it.bytes.all(c => id_characters.has(c)),
     "must be 1 to 100 letters, digits, dots, underscores or hyphens"
 
+pub type Ids = List<Id>
+  where it.size <= 1000 and Set.of(it).size == it.size,
+    "must have at most 1000 ids, with no repeats"
+
 pub type Label = Text where not it.is_blank() and it.size <= 200, "must be 1 to 200 bytes of text"
 
 // A code signing certificate. It covers signings from `valid_from` up to, but not at, `expires_at`.
@@ -33,3 +37,14 @@ pub type Authorities = List<Label> where it.size <= 50, "must have at most 50 na
 // An operating system. It takes no notice of a timestamp from an authority that isn't listed.
 pub data System { accepts: AcceptedRows, timestamp_authorities: Authorities }
 pub System is Json
+
+// An authority's record of when a signing was made.
+pub data Timestamp { authority: Label, time: Moment }
+
+pub data Signing { credential: Id, digest: Digest, timestamp: Timestamp? = none }
+pub type Signings = List<Signing> where it.size <= 8, "must have at most 8 signings"
+
+// A file that has to be signed. `contains` lists the files that it requires, which makes it a
+// package. `level` is 0 if there are none, and otherwise one more than the highest of theirs.
+pub data File { signings: Signings, contains: Ids, level: Size }
+pub File is Json

@@ -1,4 +1,5 @@
 // The replies that every kind of record shares.
+import error
 import format { Flat }
 import json { Json }
 import server/http { Response }
@@ -16,6 +17,13 @@ pub fn entry<T: Copy + Owned>(id: Str, take record: T) -> Entry<T> {
 pub fn saved<T: Json + Copy + Owned>(id: Str, record: T, is_new: Bool) -> Response {
   http.json_of(if is_new { 201 } else { 200 }, entry(id, record))
 }
+
+// `field` is the place in the request's body that names a record which doesn't exist.
+pub fn not_recorded(field: Str) -> error.Error {
+  error.with_field(error.new(422, "It hasn't been recorded.", code: "not_recorded"), field)
+}
+
+pub fn in_use() -> error.Error { error.conflict("Other records refer to it.", code: "in_use") }
 
 type PageSize = Int where 1 <= it <= 1000
 pub data Paging is http.Query { from: Text = "", limit: PageSize = 100 }

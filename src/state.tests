@@ -1,0 +1,50 @@
+// These tests break each rule in `State.rules` on purpose. The routes never do, so nothing else
+// would notice if a rule were weakened or removed.
+import ./records { Id, Signing }
+
+fn signed_file(credential: Id, take contains: List<Id>, level: Size) -> File {
+  File { signings: [Signing { credential, digest: :sha256 }], contains, level }
+}
+
+fn sample_state() -> State {
+  var state = State {}
+  for id in ["used", "spare"] {
+    state.credentials.put(id, Credential {
+      issuer: "CA",
+      valid_from: Moment.epoch(),
+      expires_at: Moment.epoch() + 1h,
+    })
+  }
+
+  state.files.put("driver", signed_file("used", [], 0))
+  state.files.put("package", signed_file("used", ["driver"], 1))
+  state
+}
+
+// Returns whether the rules allow this edit of the sample.
+fn is_allowed(make_edit: fn(edit State)) -> Bool {
+  before = sample_state()
+  var after = copy before, tx = saved_state.fake_tx("ann", Moment.epoch())
+  make_edit(edit after)
+  saved_state.run_rules(before, after, edit tx)
+  tx.broken_rule is none
+}
+
+test "a file never changes" {
+  expect not is_allowed(state => state.files.put("driver", signed_file("spare", [], 0)))
+}
+
+test "a new file refers to what's recorded, and is above all that it contains" {
+  expect is_allowed(state => state.files.put("new", signed_file("used", ["package"], 2)))
+  expect not is_allowed(state => state.files.put("new", signed_file("used", ["package"], 1)))
+  expect not is_allowed(state => state.files.put("new", signed_file("used", ["new"], 2)))
+  expect not is_allowed(state => state.files.put("new", signed_file("used", ["unknown"], 2)))
+  expect not is_allowed(state => state.files.put("new", signed_file("unknown", [], 0)))
+}
+
+test "nothing that a file refers to is removed" {
+  expect is_allowed(state => state.credentials.remove("spare"))
+  expect not is_allowed(state => state.credentials.remove("used"))
+  expect is_allowed(state => state.files.remove("package"))
+  expect not is_allowed(state => state.files.remove("driver"))
+}
