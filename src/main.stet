@@ -11,6 +11,8 @@ import server/saved_state
 import ./access
 import ./credentials
 import ./files
+import ./models
+import ./releases
 import ./state { database }
 import ./systems
 
@@ -18,6 +20,8 @@ fn add_routes(edit router: http.Router<Text>) {
   credentials.add_routes(edit router)
   systems.add_routes(edit router)
   files.add_routes(edit router)
+  models.add_routes(edit router)
+  releases.add_routes(edit router)
   router.health("/healthz", () => true)
 }
 

@@ -174,3 +174,35 @@ test "when a file is deleted just as it's put in a package, only one of the two 
     expect statuses == [204, 422] or statuses == [409, 201]
   })
 }
+
+fn put_model(id: Str, systems: List<Text>) -> Reply {
+  editor().put("/models/{id}", json.object().put("name", id).put("systems", systems).finish())
+}
+
+fn put_release(id: Str, package: Str, models: List<Text>, systems: List<Text>) -> Reply {
+  body = json.object().put("package", package).put("models", models).put("systems", systems)
+  editor().put("/releases/{id}", body.finish())
+}
+
+test "a release needs its package, models and systems, and keeps them from being deleted" {
+  with_server(() => {
+    _ = editor().put("/credentials/old", credential)
+    expect put_model("laser", ["win10"]).text_at("field") == "systems[0]"
+    for id in ["win10", "win11"] { _ = editor().put("/systems/{id}", system_table) }
+    expect put_model("laser", ["win10"]).status() == 201
+
+    expect put_release("1.0", "setup", ["laser"], ["win11"]).text_at("field") == "package"
+    _ = put_file("setup", "old", none)
+    expect put_release("1.0", "setup", ["laser", "inkjet"], ["win11"]).text_at("field")
+      == "models[1]"
+    expect put_release("1.0", "setup", ["laser"], ["win12"]).text_at("field") == "systems[0]"
+    expect put_release("1.0", "setup", ["laser"], ["win11"]).status() == 201
+    expect reader().get("/releases/1.0").text_at("package") == "setup"
+    expect reader().get("/models").text_at("items.0.id") == "laser"
+
+    used = ["/files/setup", "/models/laser", "/systems/win10", "/systems/win11"]
+    for path in used { expect editor().delete(path).status() == 409 }
+    expect editor().delete("/releases/1.0").status() == 204
+    for path in used { expect editor().delete(path).status() == 204 }
+  })
+}

@@ -48,3 +48,11 @@ pub type Signings = List<Signing> where it.size <= 8, "must have at most 8 signi
 // package. `level` is 0 if there are none, and otherwise one more than the highest of theirs.
 pub data File { signings: Signings, contains: Ids, level: Size }
 pub File is Json
+
+// A printer model, which needs a driver on each of `systems`.
+pub data Model { name: Label, systems: Ids }
+pub Model is Json
+
+// A package that's offered as the driver for each of `models` on each of `systems`.
+pub data Release { package: Id, models: Ids, systems: Ids }
+pub Release is Json

@@ -4,6 +4,7 @@ import format { Flat }
 import json { Json }
 import server/http { Response }
 import server/store
+import ./records { Id }
 
 // A record as it's sent, with its id beside its own fields.
 pub data Entry<T> { id: Text, record: Flat<T> }
@@ -21,6 +22,15 @@ pub fn saved<T: Json + Copy + Owned>(id: Str, record: T, is_new: Bool) -> Respon
 // `field` is the place in the request's body that names a record which doesn't exist.
 pub fn not_recorded(field: Str) -> error.Error {
   error.with_field(error.new(422, "It hasn't been recorded.", code: "not_recorded"), field)
+}
+
+// Fails unless every id in the body's list `field` is one of the rows.
+pub fn check_recorded<T: Copy + Owned, By: store.Indexes<Text, T>>(
+  field: Str,
+  ids: [Id],
+  rows: store.Table<Text, T, store.InMemory, By>,
+) {
+  if ids.find_where(id => not rows.has(id)) is some(at) { fail not_recorded("{field}[{at}]") }
 }
 
 pub fn in_use() -> error.Error { error.conflict("Other records refer to it.", code: "in_use") }

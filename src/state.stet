@@ -2,13 +2,15 @@
 // synced to a log on disk before its response is sent.
 import server/saved_state { Tx }
 import server/store
-import ./records { Credential, File, System }
+import ./records { Credential, File, Model, Release, System }
 
 // Each table's key is its records' id.
 pub type State {
   pub credentials: store.Table<Text, Credential> = store.Table(),
   pub systems: store.Table<Text, System> = store.Table(),
   pub files: store.Table<Text, File, store.InMemory, FileIndexes> = store.Table(),
+  pub models: store.Table<Text, Model, store.InMemory, ModelIndexes> = store.Table(),
+  pub releases: store.Table<Text, Release, store.InMemory, ReleaseIndexes> = store.Table(),
 }
 
 pub State is store.Tables
@@ -24,17 +26,47 @@ pub FileIndexes is store.Indexes<Text, File> {
   }
 }
 
+pub data ModelIndexes { system: store.Index<Text> }
+
+pub ModelIndexes is store.Indexes<Text, Model> {
+  fn add_keys(edit self, _id: Text, model: Model) {
+    for id in model.systems { @system.add(id) }
+  }
+}
+
+pub data ReleaseIndexes {
+  package: store.Index<Text>,
+  model: store.Index<Text>,
+  system: store.Index<Text>,
+}
+
+pub ReleaseIndexes is store.Indexes<Text, Release> {
+  fn add_keys(edit self, _id: Text, release: Release) {
+    @package.add(release.package)
+    for id in release.models { @model.add(id) }
+    for id in release.systems { @system.add(id) }
+  }
+}
+
 pub fn State.is_credential_in_use(self, id: Str) -> Bool {
   @files.count_by(it => it.credential, id) > 0
 }
 
-pub fn State.is_file_in_use(self, id: Str) -> Bool { @files.count_by(it => it.inner, id) > 0 }
+pub fn State.is_file_in_use(self, id: Str) -> Bool {
+  @files.count_by(it => it.inner, id) > 0 or @releases.count_by(it => it.package, id) > 0
+}
+
+pub fn State.is_system_in_use(self, id: Str) -> Bool {
+  @models.count_by(it => it.system, id) > 0 or @releases.count_by(it => it.system, id) > 0
+}
+
+pub fn State.is_model_in_use(self, id: Str) -> Bool { @releases.count_by(it => it.model, id) > 0 }
 
 pub State is saved_state.Stored {
   // This runs after every change, whichever route made it. If a rule is broken, nothing is saved.
   fn rules(before: State, after: State, edit tx: Tx) {
     // A new table won't compile until it's listed here.
-    State { credentials, systems: _, files } = after
+    State { credentials, systems, files, models, releases } = after
 
     files_are_fixed = files.all_changes(before.files, (_, was, now) => was is none or now is none)
     tx.guard_rule("a file never changes", files_are_fixed)
@@ -47,6 +79,23 @@ pub State is saved_state.Stored {
 
     tx.guard_rule("a file refers to what's recorded, and is above what it contains", files_resolve)
 
+    models_resolve = models.all_new_values(
+      before.models,
+      model => model.systems,
+      ids => { ids.all(id => systems.has(id)) },
+    )
+
+    tx.guard_rule("a model refers to what's recorded", models_resolve)
+
+    releases_resolve = releases.all_changes(before.releases, (_, _, now) => {
+      release = now else return true
+      files.has(release.package)
+        and release.models.all(id => models.has(id))
+        and release.systems.all(id => systems.has(id))
+    })
+
+    tx.guard_rule("a release refers to what's recorded", releases_resolve)
+
     keeps_used_credentials = credentials.all_changes(before.credentials, (id, _, now) => {
       now is not none or not after.is_credential_in_use(id)
     })
@@ -58,5 +107,17 @@ pub State is saved_state.Stored {
     })
 
     tx.guard_rule("a file that's in use stays", keeps_used_files)
+
+    keeps_used_systems = systems.all_changes(before.systems, (id, _, now) => {
+      now is not none or not after.is_system_in_use(id)
+    })
+
+    tx.guard_rule("a system that's in use stays", keeps_used_systems)
+
+    keeps_used_models = models.all_changes(before.models, (id, _, now) => {
+      now is not none or not after.is_model_in_use(id)
+    })
+
+    tx.guard_rule("a model that's in use stays", keeps_used_models)
   }
 }

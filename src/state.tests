@@ -6,6 +6,10 @@ fn signed_file(credential: Id, take contains: List<Id>, level: Size) -> File {
   File { signings: [Signing { credential, digest: :sha256 }], contains, level }
 }
 
+fn sample_release() -> Release {
+  Release { package: "released", models: ["used"], systems: ["of_release"] }
+}
+
 fn sample_state() -> State {
   var state = State {}
   for id in ["used", "spare"] {
@@ -18,6 +22,16 @@ fn sample_state() -> State {
 
   state.files.put("driver", signed_file("used", [], 0))
   state.files.put("package", signed_file("used", ["driver"], 1))
+  state.files.put("released", signed_file("used", [], 0))
+  for id in ["of_model", "of_release", "spare"] {
+    state.systems.put(id, System { accepts: [], timestamp_authorities: [] })
+  }
+
+  for id in ["used", "spare"] {
+    state.models.put(id, Model { name: id, systems: ["of_model"] })
+  }
+
+  state.releases.put("1.0", sample_release())
   state
 }
 
@@ -47,4 +61,24 @@ test "nothing that a file refers to is removed" {
   expect not is_allowed(state => state.credentials.remove("used"))
   expect is_allowed(state => state.files.remove("package"))
   expect not is_allowed(state => state.files.remove("driver"))
+}
+
+test "a model or a release refers to what's recorded" {
+  expect not is_allowed(state => state.models.put("new", Model { name: "N", systems: ["unknown"] }))
+  good = sample_release()
+  expect is_allowed(state => state.releases.put("2.0", good))
+  expect not is_allowed(state => state.releases.put("2.0", Release { ..good, package: "unknown" }))
+  expect not is_allowed(state => state.releases.put("1.0", Release { ..good, models: ["unknown"] }))
+  expect not is_allowed(state => state.releases.put("1.0", Release {
+    ..good,
+    systems: ["unknown"],
+  }))
+}
+
+test "nothing that a model or a release refers to is removed" {
+  expect is_allowed(state => state.systems.remove("spare"))
+  expect not is_allowed(state => state.systems.remove(each("of_model", "of_release")))
+  expect is_allowed(state => state.models.remove("spare"))
+  expect not is_allowed(state => state.models.remove("used"))
+  expect not is_allowed(state => state.files.remove("released"))
 }

@@ -33,6 +33,7 @@ fn put(editor: Staff<Text>, request: Request, id: Id, system: System) -> Respons
 fn delete(editor: Staff<Text>, request: Request, id: Id) -> Response {
   database.write(request, editor, (state, _) => {
     _ = error.found(state.systems.get(id))
+    if state.is_system_in_use(id) { fail replies.in_use() }
     state.systems.remove(id)
     http.empty(204)
   })

@@ -1,0 +1,42 @@
+// The routes for releases, which say what each package is a driver for.
+import error
+import server/http { Request, Response, SignedIn, Staff }
+import server/verbs { Verbs }
+import ./records { Id, Release }
+import ./replies { Entry, Page, Paging }
+import ./state { database }
+
+// allow(mass-assignment): an editor sets every field of a release.
+pub fn add_routes(edit router: http.Router<Text>) {
+  router.read("GET /releases", list)
+  router.read("GET /releases/:id", show)
+  router.write("PUT /releases/:id", put)
+  router.write("DELETE /releases/:id", delete)
+}
+
+fn list(_: SignedIn<Text>, request: Request, paging: Paging) -> Page<Release> {
+  database.read(request, state => replies.page(state.releases, paging))
+}
+
+fn show(_: SignedIn<Text>, request: Request, id: Id) -> Entry<Release> {
+  database.read(request, state => replies.entry(id, error.found(state.releases.get(id))))
+}
+
+fn put(editor: Staff<Text>, request: Request, id: Id, release: Release) -> Response {
+  database.write(request, editor, (state, _) => {
+    if not state.files.has(release.package) { fail replies.not_recorded("package") }
+    replies.check_recorded("models", release.models, state.models)
+    replies.check_recorded("systems", release.systems, state.systems)
+    is_new = not state.releases.has(id)
+    state.releases.put(id, release)
+    replies.saved(id, release, is_new)
+  })
+}
+
+fn delete(editor: Staff<Text>, request: Request, id: Id) -> Response {
+  database.write(request, editor, (state, _) => {
+    _ = error.found(state.releases.get(id))
+    state.releases.remove(id)
+    http.empty(204)
+  })
+}
