@@ -1,0 +1,23 @@
+// Small records for the tests of the rules. Days are counted from 1970.
+import ./records { Accepted, Credential, Id, Signing, System, Timestamp }
+
+pub fn day(number: Int) -> Moment { Moment.from_seconds(number * 86_400) }
+
+pub fn credential() -> Credential {
+  Credential { issuer: "Root CA", valid_from: day(10), expires_at: day(100) }
+}
+
+pub fn system() -> System {
+  System {
+    accepts: [Accepted { issuer: "Root CA", digest: :sha256 }],
+    timestamp_authorities: ["Clock Co"],
+  }
+}
+
+pub fn timestamp(on_day: Int) -> Timestamp {
+  Timestamp { authority: "Clock Co", time: day(on_day) }
+}
+
+pub fn signing(by: Id, on_day: Int?) -> Signing {
+  Signing { credential: by, digest: :sha256, timestamp: on_day.map(number => timestamp(number)) }
+}
