@@ -30,10 +30,7 @@ fn put(editor: Staff<Text>, request: Request, id: Id, sent: SentFile) -> Respons
   database.write(request, editor, (state, _) => {
     file = resolve(state, sent)
     if state.files.get(id) is some(recorded) {
-      if recorded != file {
-        fail error.conflict("A file can't change. Record it under a new id.", code: "unchangeable")
-      }
-
+      if recorded != file { fail replies.unchangeable() }
       return replies.saved(id, file, false)
     }
 

@@ -11,6 +11,7 @@ import server/saved_state
 import ./access
 import ./credentials
 import ./files
+import ./incidents
 import ./models
 import ./releases
 import ./state { database }
@@ -22,6 +23,7 @@ fn add_routes(edit router: http.Router<Text>) {
   files.add_routes(edit router)
   models.add_routes(edit router)
   releases.add_routes(edit router)
+  incidents.add_routes(edit router)
   router.health("/healthz", () => true)
 }
 

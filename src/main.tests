@@ -2,7 +2,7 @@
 // 2027-03-01.
 import json
 import tasks
-import server/scenarios { Reply, TestClient, anonymous, as_user, kill, start }
+import server/scenarios { Reply, TestClient, anonymous, as_user, kill, start, wait }
 
 with scenarios
 
@@ -204,5 +204,32 @@ test "a release needs its package, models and systems, and keeps them from being
     for path in used { expect editor().delete(path).status() == 409 }
     expect editor().delete("/releases/1.0").status() == 204
     for path in used { expect editor().delete(path).status() == 204 }
+  })
+}
+
+// The body that reports an unauthorized signing, which has a timestamp unless `day` is none.
+fn unauthorized(signer: Str, day: Str?) -> Text {
+  timestamp = if day is some(stamped) { timestamp_on(stamped) } else { "null" }
+  evidence = `{"kind":"unauthorized_signing","timestamp":` + timestamp + "}"
+  `{"credential":"` + signer + `","evidence":` + evidence + "}"
+}
+
+test "an incident keeps its evidence and the time of its first report" {
+  with_server(() => {
+    malware = unauthorized("old", "2025-06-01")
+    expect editor().put("/incidents/malware", malware).text_at("field") == "credential"
+    _ = editor().put("/credentials/old", credential)
+    first = editor().put("/incidents/malware", malware)
+    expect first.status() == 201 and first.text_at("reported_at").starts_with("2027-03-01")
+
+    wait(48h)
+    again = editor().put("/incidents/malware", malware)
+    expect again.status() == 200 and again.body == first.body
+    expect editor().put("/incidents/malware", unauthorized("old", "2026-06-01")).status() == 409
+    expect reader().get("/incidents/malware").body == first.body
+
+    expect editor().delete("/credentials/old").status() == 409
+    expect editor().delete("/incidents/malware").status() == 204
+    expect reader().get("/incidents").int_at("items.size") == 0
   })
 }

@@ -56,3 +56,17 @@ pub Model is Json
 // A package that's offered as the driver for each of `models` on each of `systems`.
 pub data Release { package: Id, models: Ids, systems: Ids }
 pub Release is Json
+
+// A signing that the group didn't make. It needn't be on a file that's recorded here.
+pub data UnauthorizedSigning { timestamp: Timestamp? = none }
+
+// The earliest time at which someone else may have had the key.
+pub data SuspectedTheft { since: Moment }
+
+pub type Evidence = unauthorized_signing(UnauthorizedSigning) | suspected_theft(SuspectedTheft)
+pub Evidence is Json { tag = :member("kind") }
+
+pub type Note = Text where it.size <= 2000, "must be at most 2000 bytes"
+
+pub data Incident { credential: Id, evidence: Evidence, note: Note, reported_at: Moment }
+pub Incident is Json

@@ -33,6 +33,10 @@ pub fn check_recorded<T: Copy + Owned, By: store.Indexes<Text, T>>(
   if ids.find_where(id => not rows.has(id)) is some(at) { fail not_recorded("{field}[{at}]") }
 }
 
+pub fn unchangeable() -> error.Error {
+  error.conflict("It can't change. Record this under a new id.", code: "unchangeable")
+}
+
 pub fn in_use() -> error.Error { error.conflict("Other records refer to it.", code: "in_use") }
 
 type PageSize = Int where 1 <= it <= 1000

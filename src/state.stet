@@ -2,7 +2,7 @@
 // synced to a log on disk before its response is sent.
 import server/saved_state { Tx }
 import server/store
-import ./records { Credential, File, Model, Release, System }
+import ./records { Credential, File, Incident, Model, Release, System }
 
 // Each table's key is its records' id.
 pub type State {
@@ -11,6 +11,7 @@ pub type State {
   pub files: store.Table<Text, File, store.InMemory, FileIndexes> = store.Table(),
   pub models: store.Table<Text, Model, store.InMemory, ModelIndexes> = store.Table(),
   pub releases: store.Table<Text, Release, store.InMemory, ReleaseIndexes> = store.Table(),
+  pub incidents: store.Table<Text, Incident, store.InMemory, IncidentIndexes> = store.Table(),
 }
 
 pub State is store.Tables
@@ -48,8 +49,14 @@ pub ReleaseIndexes is store.Indexes<Text, Release> {
   }
 }
 
+pub data IncidentIndexes { credential: store.Index<Text> }
+
+pub IncidentIndexes is store.Indexes<Text, Incident> {
+  fn add_keys(edit self, _id: Text, incident: Incident) { @credential.add(incident.credential) }
+}
+
 pub fn State.is_credential_in_use(self, id: Str) -> Bool {
-  @files.count_by(it => it.credential, id) > 0
+  @files.count_by(it => it.credential, id) > 0 or @incidents.count_by(it => it.credential, id) > 0
 }
 
 pub fn State.is_file_in_use(self, id: Str) -> Bool {
@@ -66,10 +73,20 @@ pub State is saved_state.Stored {
   // This runs after every change, whichever route made it. If a rule is broken, nothing is saved.
   fn rules(before: State, after: State, edit tx: Tx) {
     // A new table won't compile until it's listed here.
-    State { credentials, systems, files, models, releases } = after
+    State { credentials, systems, files, models, releases, incidents } = after
 
     files_are_fixed = files.all_changes(before.files, (_, was, now) => was is none or now is none)
     tx.guard_rule("a file never changes", files_are_fixed)
+
+    incidents_are_fixed =
+      incidents.all_changes(before.incidents, (_, was, now) => { was is none or now is none })
+
+    tx.guard_rule("an incident never changes", incidents_are_fixed)
+
+    incidents_resolve =
+      incidents.all_new_values(before.incidents, it => it.credential, id => { credentials.has(id) })
+
+    tx.guard_rule("an incident refers to what's recorded", incidents_resolve)
 
     files_resolve = files.all_changes(before.files, (_, _, now) => {
       file = now else return true

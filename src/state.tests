@@ -1,6 +1,6 @@
 // These tests break each rule in `State.rules` on purpose. The routes never do, so nothing else
 // would notice if a rule were weakened or removed.
-import ./records { Id, Signing }
+import ./records { Id, Signing, SuspectedTheft }
 
 fn signed_file(credential: Id, take contains: List<Id>, level: Size) -> File {
   File { signings: [Signing { credential, digest: :sha256 }], contains, level }
@@ -10,9 +10,19 @@ fn sample_release() -> Release {
   Release { package: "released", models: ["used"], systems: ["of_release"] }
 }
 
+fn theft_of(credential: Id) -> Incident {
+  evidence = SuspectedTheft { since: Moment.epoch() }
+  Incident {
+    credential,
+    evidence: :suspected_theft(evidence),
+    note: "",
+    reported_at: Moment.epoch(),
+  }
+}
+
 fn sample_state() -> State {
   var state = State {}
-  for id in ["used", "spare"] {
+  for id in ["used", "stolen", "spare"] {
     state.credentials.put(id, Credential {
       issuer: "CA",
       valid_from: Moment.epoch(),
@@ -32,6 +42,7 @@ fn sample_state() -> State {
   }
 
   state.releases.put("1.0", sample_release())
+  state.incidents.put("theft", theft_of("stolen"))
   state
 }
 
@@ -81,4 +92,11 @@ test "nothing that a model or a release refers to is removed" {
   expect is_allowed(state => state.models.remove("spare"))
   expect not is_allowed(state => state.models.remove("used"))
   expect not is_allowed(state => state.files.remove("released"))
+}
+
+test "an incident never changes, and keeps its credential" {
+  expect is_allowed(state => state.incidents.put("another", theft_of("spare")))
+  expect not is_allowed(state => state.incidents.put("theft", theft_of("spare")))
+  expect not is_allowed(state => state.incidents.put("another", theft_of("unknown")))
+  expect not is_allowed(state => state.credentials.remove("stolen"))
 }
