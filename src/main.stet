@@ -14,6 +14,7 @@ import ./files
 import ./incidents
 import ./models
 import ./releases
+import ./reports
 import ./state { database }
 import ./systems
 
@@ -24,6 +25,7 @@ fn add_routes(edit router: http.Router<Text>) {
   models.add_routes(edit router)
   releases.add_routes(edit router)
   incidents.add_routes(edit router)
+  reports.add_routes(edit router)
   router.health("/healthz", () => true)
 }
 

@@ -233,3 +233,33 @@ test "an incident keeps its evidence and the time of its first report" {
     expect reader().get("/incidents").int_at("items.size") == 0
   })
 }
+
+test "the recommended cutoff follows the incidents" {
+  with_server(() => {
+    expect reader().get("/credentials/old/recommendation").status() == 404
+    _ = editor().put("/credentials/old", credential)
+    expect reader().get("/credentials/old/recommendation").body
+      == `{"cutoff":"2030-01-01T00:00:00.000Z","basis":"expiry"}`
+
+    _ = editor().put("/incidents/malware", unauthorized("old", "2025-06-01"))
+    expect reader().get("/credentials/old/recommendation").body
+      == `{"cutoff":"2025-06-01T00:00:00.000Z","basis":"incident","incident":"malware"}`
+  })
+}
+
+// This runs many times, each with another fault: a crash, a power loss, a full disk or a failed
+// sync.
+test "whatever fails, the recommended cutoff covers every incident that was acknowledged" {
+  with_server(() => {
+    _ = editor().put("/credentials/old", credential)
+    days = ["2025-03-01", "2025-01-01", "2025-02-01"]
+    sent = simulate(() => tasks.map_index(3, i => {
+      editor().put("/incidents/{i}", unauthorized("old", days[i]))
+    }))
+
+    cutoff = reader().get("/credentials/old/recommendation").text_at("cutoff")
+    for i, reply in sent {
+      if reply.end is :status(201) { expect cutoff <= "{days[i]}T00:00:00.000Z" }
+    }
+  })
+}

@@ -1,0 +1,74 @@
+// Which cutoff to recommend for a credential.
+import json { Json }
+import ./acceptance
+import ./records { Credential, Incident, Signing, System }
+import ./state { State }
+
+// The latest cutoff that shuts out whoever is behind an incident. They had the key by the time that
+// it was reported, whatever its timestamp says, and could sign again from then on.
+pub fn latest_safe_cutoff(incident: Incident) -> Moment {
+  claim result <= incident.reported_at
+  claim if incident.evidence is :suspected_theft(theft) { result <= theft.since }
+
+  earliest_sign = match incident.evidence {
+    :unauthorized_signing(signing) => signing.timestamp?.time else incident.reported_at
+    :suspected_theft(theft) => theft.since
+  }
+
+  min(earliest_sign, incident.reported_at)
+}
+
+// What sets a recommended cutoff.
+pub type Basis = expiry | revocation | incident
+
+pub data Recommendation is Json { cutoff: Moment, basis: Basis, incident: Text? = none }
+
+// Returns the latest cutoff that's safe, since an earlier one can only break more.
+pub fn recommend(state: State, credential_id: Str, credential: Credential) -> Recommendation {
+  // It leaves no known unauthorized signing valid, whatever a system accepts.
+  claim every id: Text {
+    if state.incidents.row(id) is some(incident) and incident.credential == credential_id {
+      result.cutoff <= latest_safe_cutoff(incident)
+        and shuts_out(result.cutoff, credential, incident)
+    }
+  }
+
+  // It's no later than the credential's own end, and no earlier than its basis calls for.
+  claim result.cutoff <= credential.expires_at
+  claim if credential.revoked_from is some(revoked) { result.cutoff <= revoked }
+  claim match result.basis {
+    :expiry => result.cutoff == credential.expires_at
+    :revocation => credential.revoked_from == result.cutoff
+    :incident => result.incident is some(id)
+      and state.incidents.row(id) is some(incident)
+      and incident.credential == credential_id
+      and result.cutoff == latest_safe_cutoff(incident)
+  }
+
+  var best = Recommendation { cutoff: credential.expires_at, basis: :expiry }
+  if credential.revoked_from is some(cutoff) and cutoff < best.cutoff {
+    best = Recommendation { cutoff, basis: :revocation }
+  }
+
+  incidents = state.incidents.all_with_key(it => it.credential, credential_id).to_list()
+  if incidents.min_by(((_, incident)) => latest_safe_cutoff(incident)) is some((id, earliest)) {
+    cutoff = latest_safe_cutoff(earliest)
+    if cutoff < best.cutoff {
+      return Recommendation { cutoff, basis: :incident, incident: id }
+    }
+  }
+
+  best
+}
+
+// Whether, with the credential revoked from `cutoff`, no system accepts the incident's signing at
+// any time after it was reported. This is worded without looking at how a cutoff is chosen.
+spec fn shuts_out(cutoff: Moment, credential: Credential, incident: Incident) -> Bool {
+  :unauthorized_signing(known) = incident.evidence else return true
+  revoked = Credential { ..credential, revoked_from: cutoff }
+  every system: System, signing: Signing, at: Moment {
+    if signing.timestamp == known.timestamp and at >= incident.reported_at {
+      not acceptance.accepts(system, revoked, signing, at)
+    }
+  }
+}
