@@ -1,5 +1,6 @@
 // Small records for the tests of the rules. Days are counted from 1970.
-import ./records { Accepted, Credential, Id, Signing, System, Timestamp }
+import ./records { Accepted, Credential, File, Id, Signing, System, Timestamp }
+import ./state { State }
 
 pub fn day(number: Int) -> Moment { Moment.from_seconds(number * 86_400) }
 
@@ -20,4 +21,22 @@ pub fn timestamp(on_day: Int) -> Timestamp {
 
 pub fn signing(by: Id, on_day: Int?) -> Signing {
   Signing { credential: by, digest: :sha256, timestamp: on_day.map(number => timestamp(number)) }
+}
+
+// Has the credentials "old" and "new", and the system "win".
+pub fn base_state() -> State {
+  var state = State {}
+  for id in ["old", "new"] { state.credentials.put(id, credential()) }
+  state.systems.put("win", system())
+  state
+}
+
+pub fn add_file(
+  edit state: State,
+  id: Str,
+  take signings: List<Signing>,
+  take contains: List<Id> = [],
+) {
+  levels = contains.map(inner => (state.files.get(inner) else panic("add it first")).level + 1)
+  state.files.insert(id, File { signings, contains, level: levels.max() else 0 })
 }
