@@ -1,15 +1,16 @@
 // The records as an evaluation reads them, with the files in an order that has every inner file
 // before the packages that contain it. A file is referred to by its position in that order.
-import ./records { Credential, Id, Model, Signing, System }
+import ./records { Credential, Signing, System }
 import ./state { State }
 
 pub data ListedFile { id: Text, signings: List<Signing>, inner: List<Size> }
-pub data ListedRelease { id: Text, package: Size, models: List<Id>, systems: List<Id> }
+pub data ListedModel { id: Text, systems: List<Text> }
+pub data ListedRelease { id: Text, package: Size, models: List<Text>, systems: List<Text> }
 
 pub data Catalog {
   credentials: Map<Text, Credential>,
   systems: Map<Text, System>,
-  models: Map<Text, Model>,
+  models: List<ListedModel>,
   files: List<ListedFile>,
   releases: List<ListedRelease>,
 }
@@ -38,7 +39,9 @@ pub fn Catalog.of(state: State) -> Catalog {
   Catalog {
     credentials: state.credentials.all().to_map(),
     systems: state.systems.all().to_map(),
-    models: state.models.all().to_map(),
+    models: state.models.all()
+      .to_list()
+      .map(((id, model)) => ListedModel { id, systems: model.systems }),
     files,
     releases,
   }

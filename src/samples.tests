@@ -1,5 +1,5 @@
 // Small records for the tests of the rules. Days are counted from 1970.
-import ./records { Accepted, Credential, File, Id, Signing, System, Timestamp }
+import ./records { Accepted, Credential, File, Id, Model, Release, Signing, System, Timestamp }
 import ./state { State }
 
 pub fn day(number: Int) -> Moment { Moment.from_seconds(number * 86_400) }
@@ -39,4 +39,14 @@ pub fn add_file(
 ) {
   levels = contains.map(inner => (state.files.get(inner) else panic("add it first")).level + 1)
   state.files.insert(id, File { signings, contains, level: levels.max() else 0 })
+}
+
+// Releases the package for one model on one system, and adds the model if it's new.
+pub fn add_release(edit state: State, package: Id, model: Id, system_id: Id = "win") {
+  if not state.models.has(model) {
+    state.models.put(model, Model { name: model, systems: ["win"] })
+  }
+
+  release = Release { package, models: [model], systems: [system_id] }
+  state.releases.insert("{package}-{model}-{system_id}", release)
 }

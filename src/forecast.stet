@@ -1,0 +1,113 @@
+// Which cutoffs of one credential each file and each printer model survives, on every system.
+import ./catalog { Catalog, ListedRelease }
+import ./survival { Question, Survival }
+
+pub type Forecast {
+  pub readonly catalog: read Catalog,
+  pub readonly question: Question,
+  files: Map<Text, List<Survival>>,  // by system
+}
+  claim every system_id, _ in @catalog.systems {
+    @files.get(system_id) is some(found) and describes(found, @catalog, system_id, @question)
+  }
+
+// Whether `files` has the right survival for each of the catalog's files.
+spec fn describes(files: [Survival], catalog: Catalog, system_id: Str, question: Question) -> Bool {
+  system = catalog.systems.get(system_id) else return false
+  files.size == catalog.files.size and every at in 0..files.size {
+    every cutoff: Moment? {
+      files[at].under(cutoff) == survival.installs(catalog, system, at, question, cutoff)
+    }
+  }
+}
+
+pub fn Forecast.new(catalog: Catalog, take question: Question) -> Forecast {
+  claim identical(result.catalog, catalog) and result.question == question
+
+  var files = Map<Text, List<Survival>>()
+  for system_id, system in catalog.systems {
+    invariant every id, _ in catalog.systems {
+      _rest.has(id) or (files.get(id) is some(found) and describes(found, catalog, id, question))
+    }
+
+    files[system_id] = survival.of_files(catalog, system, question)
+  }
+
+  Forecast { catalog, question, files }
+}
+
+pub spec fn Forecast.installs(self, system_id: Str, position: Int, cutoff: Moment?) -> Bool {
+  system = @catalog.systems.get(system_id) else return false
+  survival.installs(@catalog, system, position, @question, cutoff)
+}
+
+pub spec fn Forecast.serves(
+  self,
+  release: ListedRelease,
+  model_id: Text,
+  system_id: Text,
+  cutoff: Moment?,
+) -> Bool {
+  release.models.has(model_id)
+    and release.systems.has(system_id)
+    and @installs(system_id, release.package, cutoff)
+}
+
+pub spec fn Forecast.has_driver(self, model_id: Text, system_id: Text, cutoff: Moment?) -> Bool {
+  any release in @catalog.releases { @serves(release, model_id, system_id, cutoff) }
+}
+
+// Returns the survival of each of the catalog's files.
+pub fn Forecast.files_on(self, system_id: Str) -> [Survival] {
+  require @catalog.systems.has(system_id)
+  claim result.size == @catalog.files.size
+  claim every at in 0..result.size {
+    every cutoff: Moment? { result[at].under(cutoff) == @installs(system_id, at, cutoff) }
+  }
+
+  @files[system_id]
+}
+
+// The survival of each model on one system, which is that of its best release there.
+pub type ModelSurvivals { best: Map<Text, Survival> = Map() }
+
+pub fn ModelSurvivals.of_model(self, model_id: Str) -> Survival {
+  @best.get(model_id) else :not_at_all
+}
+
+fn ModelSurvivals.add(edit self, model_ids: [Text], offered: Survival) {
+  claim every id: Text, cutoff: Moment? {
+    @of_model(id).under(cutoff)
+      == ((old self).of_model(id).under(cutoff) or (model_ids.has(id) and offered.under(cutoff)))
+  }
+
+  for done, model_id in model_ids {
+    invariant every id: Text, cutoff: Moment? {
+      @of_model(id).under(cutoff)
+        == ((old self).of_model(id).under(cutoff)
+          or (model_ids[..done].has(id) and offered.under(cutoff)))
+    }
+
+    @best[model_id] = survival.either(@of_model(model_id), offered)
+  }
+}
+
+pub fn Forecast.models_on(self, system_id: Text) -> ModelSurvivals {
+  require @catalog.systems.has(system_id)
+  claim every model_id: Text, cutoff: Moment? {
+    result.of_model(model_id).under(cutoff) == @has_driver(model_id, system_id, cutoff)
+  }
+
+  files = @files_on(system_id)
+  var models = ModelSurvivals {}
+  for done, release in @catalog.releases {
+    invariant every model_id: Text, cutoff: Moment? {
+      models.of_model(model_id).under(cutoff)
+        == any i in 0..done { @serves(@catalog.releases[i], model_id, system_id, cutoff) }
+    }
+
+    if release.systems.has(system_id) { models.add(release.models, files[release.package]) }
+  }
+
+  models
+}
