@@ -61,6 +61,14 @@ pub fn recommend(state: State, credential_id: Str, credential: Credential) -> Re
   best
 }
 
+// Returns the ids of the incidents that a proposed cutoff comes too late for. A recorded revocation
+// that's earlier than the proposal stays in force.
+pub fn incidents_not_covered(state: State, credential_id: Str, proposed: Moment) -> List<Text> {
+  cutoff = min(proposed, state.credentials.get(credential_id)?.revoked_from else proposed)
+  incidents = state.incidents.all_with_key(it => it.credential, credential_id).to_list()
+  incidents.filter(((_, incident)) => latest_safe_cutoff(incident) < cutoff).map(((id, _)) => id)
+}
+
 // Whether, with the credential revoked from `cutoff`, no system accepts the incident's signing at
 // any time after it was reported. This is worded without looking at how a cutoff is chosen.
 spec fn shuts_out(cutoff: Moment, credential: Credential, incident: Incident) -> Bool {

@@ -44,3 +44,13 @@ expect cutoff_after(signed(90)) == day(80)
 
 expect cutoff_after(signed(5)) == day(5)  // before the credential's life began
 expect cutoff_after(:suspected_theft(SuspectedTheft { since: day(30) })) == day(30)
+
+test "a cutoff covers the incidents from its own moment on" {
+  var state = state_with([("old", signed(40)), ("old", signed(50)), ("another", signed(20))])
+  expect incidents_not_covered(state, "old", day(40)).is_empty()
+  expect incidents_not_covered(state, "old", day(40) + 1us) == ["0"]
+  expect incidents_not_covered(state, "old", day(60)) == ["0", "1"]
+
+  state.credentials.put("old", Credential { ..credential(), revoked_from: day(45) })
+  expect incidents_not_covered(state, "old", day(60)) == ["0"]
+}

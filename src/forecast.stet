@@ -1,4 +1,5 @@
 // Which cutoffs of one credential each file and each printer model survives, on every system.
+import json { Json }
 import ./catalog { Catalog, ListedRelease }
 import ./survival { Question, Survival }
 
@@ -110,4 +111,61 @@ pub fn Forecast.models_on(self, system_id: Text) -> ModelSurvivals {
   }
 
   models
+}
+
+// A model on one of the systems where it needs a driver.
+pub data Need is Json { model: Text, system: Text }
+
+pub spec fn Forecast.is_need(self, need: Need) -> Bool {
+  @catalog.systems.has(need.system)
+    and any model in @catalog.models { model.id == need.model and model.systems.has(need.system) }
+}
+
+// Returns every need, in order of system and then of model.
+pub fn Forecast.needs(self) -> List<(Need, Survival)> {
+  claim every need: Need {
+    @is_need(need) == any found in result { found.0 == need }
+  }
+
+  claim every found in result {
+    every cutoff: Moment? {
+      found.1.under(cutoff) == @has_driver(found.0.model, found.0.system, cutoff)
+    }
+  }
+
+  @catalog.systems.keys().flat_map(system => {
+    survivals = @models_on(system)
+    needy = @catalog.models.filter(model => model.systems.has(system))
+    needy.map(model => (Need { model: model.id, system }, survivals.of_model(model.id)))
+  })
+}
+
+// A release on one of the systems that it's offered for.
+pub data Offer is Json { release: Text, system: Text }
+
+// Returns every offer, in order of system and then of release.
+pub fn Forecast.offers(self) -> List<(Offer, Survival)> {
+  claim every system, _ in @catalog.systems {
+    every release in @catalog.releases {
+      if release.systems.has(system) {
+        any found in result { found.0 == Offer { release: release.id, system } }
+      }
+    }
+  }
+
+  claim every found in result {
+    any release in @catalog.releases {
+      release.id == found.0.release
+        and release.systems.has(found.0.system)
+        and every cutoff: Moment? {
+          found.1.under(cutoff) == @installs(found.0.system, release.package, cutoff)
+        }
+    }
+  }
+
+  @catalog.systems.keys().flat_map(system => {
+    files = @files_on(system)
+    offered = @catalog.releases.filter(release => release.systems.has(system))
+    offered.map(release => (Offer { release: release.id, system }, files[release.package]))
+  })
 }

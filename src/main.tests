@@ -263,3 +263,73 @@ test "whatever fails, the recommended cutoff covers every incident that was ackn
     }
   })
 }
+
+// The laser's only release has a driver from 2024, inside a package that another credential signed.
+// The inkjet has a release from 2021, and one from 2022 that has no timestamp.
+fn record_releases() {
+  for id in ["old", "new"] { _ = editor().put("/credentials/{id}", credential) }
+  _ = editor().put("/systems/win10", system_table)
+  for id in ["laser", "inkjet"] { _ = put_model(id, ["win10"]) }
+  _ = put_file("laser.sys", "old", "2024-05-01")
+  _ = put_file("laser.exe", "new", "2024-05-02", ["laser.sys"])
+  _ = put_file("inkjet1.exe", "old", "2021-01-01")
+  _ = put_file("inkjet2.exe", "old", none)
+  _ = put_release("laser-1", "laser.exe", ["laser"], ["win10"])
+  _ = put_release("inkjet-1", "inkjet1.exe", ["inkjet"], ["win10"])
+  expect put_release("inkjet-2", "inkjet2.exe", ["inkjet"], ["win10"]).status() == 201
+}
+
+fn impact_of(query: Str) -> Reply { reader().get("/credentials/old/impact?{query}") }
+
+test "a cutoff strands the models that have no other release" {
+  with_server(() => {
+    record_releases()
+    reply = impact_of("cutoff=2024-05-01")
+    expect reply.json_at("stranded_models")
+      == `[{"model":"laser","system":"win10","has_driver_today":true}]`
+    expect reply.int_at("broken_releases.size") == 2
+    expect reply.json_at("broken_releases.0")
+      == `{"release":"inkjet-2","system":"win10","installs_today":true}`
+
+    expect impact_of("cutoff=2024-05-01T00:00:01Z").int_at("stranded_models.size") == 0
+    expect impact_of("cutoff=2021-01-01").int_at("stranded_models.size") == 2
+    expect not reader().get("/credentials/old").contains("revoked_from")
+  })
+}
+
+test "with no cutoff given, the impact is that of the recommended one" {
+  with_server(() => {
+    record_releases()
+    expiry = impact_of("")
+    expect expiry.text_at("at") == "2030-01-01T00:00:00.000Z"
+    expect expiry.json_at("broken_releases")
+      == `[{"release":"inkjet-2","system":"win10","installs_today":true}]`
+
+    _ = editor().put("/incidents/malware", unauthorized("old", "2023-06-01"))
+    theft = impact_of("")
+    expect theft.text_at("cutoff") == "2023-06-01T00:00:00.000Z"
+    expect theft.text_at("at").starts_with("2027-03-01")
+    expect theft.json_at("incidents_not_covered") == "[]"
+    expect impact_of("cutoff=2023-06-02").json_at("incidents_not_covered") == `["malware"]`
+  })
+}
+
+test "what's already broken is reported, and marked" {
+  with_server(() => {
+    record_releases()
+    _ = revoke("new", "2024-01-01")
+    expect impact_of("cutoff=2026-01-01").json_at("stranded_models")
+      == `[{"model":"laser","system":"win10","has_driver_today":false}]`
+  })
+}
+
+test "an impact needs a credential, real times, and a time that isn't before the cutoff" {
+  with_server(() => {
+    expect impact_of("").status() == 404
+    record_releases()
+    expect impact_of("cutoff=2024-02-30").text_at("field") == "cutoff"
+    expect impact_of("cutoff=2024-02-02&at=2024-02-01").text_at("field") == "at"
+    expect impact_of("cutoff=2024-02-02&at=2024-02-02").status() == 200
+    expect impact_of("cutoff=9999-12-31").status() == 200
+  })
+}

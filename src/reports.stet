@@ -1,13 +1,17 @@
 // The routes that answer questions about a credential. None of them changes anything.
 import error
+import time
 import server/http { Request, SignedIn }
 import server/verbs { Verbs }
 import ./cutoffs { Recommendation }
+import ./impact { Impact }
 import ./records { Id }
 import ./state { database }
+import ./survival { Question }
 
 pub fn add_routes(edit router: http.Router<Text>) {
   router.read("GET /credentials/:id/recommendation", show_recommendation)
+  router.read("GET /credentials/:id/impact", show_impact)
 }
 
 fn show_recommendation(_: SignedIn<Text>, request: Request, id: Id) -> Recommendation {
@@ -15,4 +19,31 @@ fn show_recommendation(_: SignedIn<Text>, request: Request, id: Id) -> Recommend
     request,
     state => cutoffs.recommend(state, id, error.found(state.credentials.get(id))),
   )
+}
+
+data Proposal is http.Query { cutoff: Text? = none, at: Text? = none }
+
+fn show_impact(_: SignedIn<Text>, request: Request, id: Id, proposal: Proposal) -> Impact {
+  now = Clock.now()
+  given_cutoff = read_time("cutoff", proposal.cutoff)
+  given_at = read_time("at", proposal.at)
+  database.read(request, state => {
+    credential = error.found(state.credentials.get(id))
+    cutoff = given_cutoff else cutoffs.recommend(state, id, credential).cutoff
+    at = given_at else max(now, cutoff)
+
+    // Before its cutoff, a revocation would look harmless.
+    if at < cutoff {
+      fail error.with_field(error.bad_request("can't be before the cutoff"), "at")
+    }
+
+    impact.assess(state, Question { credential: id, at }, cutoff, now)
+  })
+}
+
+// Reads an optional query parameter. A date stands for its start in UTC.
+fn read_time(name: Str, given: Str?) -> Moment? {
+  text = try given
+  moment = time.parse(text) else time.Date.parse(text)?.start_of_day()
+  error.check_field(name, moment, "must be a date or an RFC 3339 time")
 }

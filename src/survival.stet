@@ -29,7 +29,7 @@ spec fn is_valid(
 }
 
 // A file is accepted if any one of its signings is.
-pub spec fn is_accepted(
+spec fn is_accepted(
   catalog: Catalog,
   system: System,
   file: ListedFile,
@@ -105,7 +105,7 @@ fn of_signing(catalog: Catalog, system: System, signing: Signing, question: Ques
 }
 
 // Leaves out what the file contains.
-pub fn of_own_signings(
+fn of_own_signings(
   catalog: Catalog,
   system: System,
   file: ListedFile,

@@ -1,0 +1,56 @@
+// What one cutoff would do.
+import json { Json }
+import ./catalog { Catalog }
+import ./cutoffs
+import ./forecast { Forecast, Need, Offer }
+import ./state { State }
+import ./survival { Question }
+
+pub data Impact is Json {
+  cutoff: Moment,
+  at: Moment,
+  incidents_not_covered: List<Text>,
+  stranded_models: List<StrandedModel>,
+  broken_releases: List<BrokenRelease>,
+}
+
+pub data StrandedModel { model: Text, system: Text, has_driver_today: Bool }
+pub data BrokenRelease { release: Text, system: Text, installs_today: Bool }
+
+// "Today" is `now`, with the credential left as it is.
+pub fn assess(state: State, question: Question, cutoff: Moment, now: Moment) -> Impact {
+  catalog = Catalog.of(state)
+  proposed = Forecast(catalog, question)
+  today = Forecast(catalog, Question { ..question, at: now })
+  stranded_today = Set.of(stranded(today, none))
+  broken_today = Set.of(broken(today, none))
+  Impact {
+    cutoff,
+    at: question.at,
+    incidents_not_covered: cutoffs.incidents_not_covered(state, question.credential, cutoff),
+    stranded_models: stranded(proposed, cutoff).map(need => StrandedModel {
+      model: need.model,
+      system: need.system,
+      has_driver_today: not stranded_today.has(need),
+    }),
+    broken_releases: broken(proposed, cutoff).map(offer => BrokenRelease {
+      release: offer.release,
+      system: offer.system,
+      installs_today: not broken_today.has(offer),
+    }),
+  }
+}
+
+fn stranded(forecast: Forecast, cutoff: Moment?) -> List<Need> {
+  // A model is stranded on a system exactly when it needs a driver there and none installs.
+  claim every need: Need {
+    result.has(need)
+      == (forecast.is_need(need) and not forecast.has_driver(need.model, need.system, cutoff))
+  }
+
+  forecast.needs().filter(found => not found.1.under(cutoff)).map(found => found.0)
+}
+
+fn broken(forecast: Forecast, cutoff: Moment?) -> List<Offer> {
+  forecast.offers().filter(found => not found.1.under(cutoff)).map(found => found.0)
+}
