@@ -3,6 +3,7 @@ import json { Json }
 import ./catalog { Catalog }
 import ./cutoffs
 import ./forecast { Forecast, Need, Offer }
+import ./repairs { Repair }
 import ./state { State }
 import ./survival { Question }
 
@@ -12,6 +13,7 @@ pub data Impact is Json {
   incidents_not_covered: List<Text>,
   stranded_models: List<StrandedModel>,
   broken_releases: List<BrokenRelease>,
+  repairs: List<Repair>,
 }
 
 pub data StrandedModel { model: Text, system: Text, has_driver_today: Bool }
@@ -38,6 +40,7 @@ pub fn assess(state: State, question: Question, cutoff: Moment, now: Moment) -> 
       system: offer.system,
       installs_today: not broken_today.has(offer),
     }),
+    repairs: repairs.list(proposed, cutoff),
   }
 }
 

@@ -333,3 +333,28 @@ test "an impact needs a credential, real times, and a time that isn't before the
     expect impact_of("cutoff=9999-12-31").status() == 200
   })
 }
+
+test "following the repair list leaves nothing broken" {
+  with_server(() => {
+    record_releases()
+    reply = impact_of("cutoff=2023-01-01")
+    expect reply.int_at("repairs.size") == 3
+    expect reply.text_at("repairs.0.file") == "inkjet2.exe"
+    expect reply.text_at("repairs.1.file") == "laser.sys"
+    expect reply.json_at("repairs.2")
+      == `{"file":"laser.exe","fails_on":["win10"],"after":["laser.sys"]}`
+
+    // Signing the inner file again does nothing for the package that has already shipped.
+    _ = put_file("laser-b.sys", "new", "2027-03-01")
+    expect impact_of("cutoff=2023-01-01").int_at("stranded_models.size") == 1
+
+    _ = put_file("laser-b.exe", "new", "2027-03-01", ["laser-b.sys"])
+    _ = put_file("inkjet2-b.exe", "new", "2027-03-01")
+    _ = put_release("laser-1", "laser-b.exe", ["laser"], ["win10"])
+    _ = put_release("inkjet-2", "inkjet2-b.exe", ["inkjet"], ["win10"])
+    repaired = impact_of("cutoff=2023-01-01")
+    for list in ["stranded_models", "broken_releases", "repairs"] {
+      expect repaired.json_at(list) == "[]"
+    }
+  })
+}
