@@ -358,3 +358,27 @@ test "following the repair list leaves nothing broken" {
     }
   })
 }
+
+test "the timeline has each cutoff at which something more is lost" {
+  with_server(() => {
+    expect reader().get("/credentials/old/timeline").status() == 404
+    record_releases()
+    reply = reader().get("/credentials/old/timeline?at=2027-04-01")
+    expect reply.json_at("regardless") == `{"stranded_models":[],"broken_releases":[]}`
+    expect reply.int_at("steps.size") == 3
+    for at, (day, release) in [
+      ("2027-04-01", "inkjet-2"),
+      ("2024-05-01", "laser-1"),
+      ("2021-01-01", "inkjet-1"),
+    ] {
+      expect reply.text_at("steps.{at}.cutoff") == "{day}T00:00:00.000Z"
+      expect reply.text_at("steps.{at}.loses.broken_releases.0.release") == release
+    }
+
+    expect reply.json_at("steps.0.loses.stranded_models") == "[]"
+    expect reply.json_at("steps.2.loses.stranded_models") == `[{"model":"inkjet","system":"win10"}]`
+
+    expired = reader().get("/credentials/old/timeline?at=2031-01-01")
+    expect expired.text_at("regardless.broken_releases.0.release") == "inkjet-2"
+  })
+}

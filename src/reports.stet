@@ -8,10 +8,12 @@ import ./impact { Impact }
 import ./records { Id }
 import ./state { database }
 import ./survival { Question }
+import ./timeline { Timeline }
 
 pub fn add_routes(edit router: http.Router<Text>) {
   router.read("GET /credentials/:id/recommendation", show_recommendation)
   router.read("GET /credentials/:id/impact", show_impact)
+  router.read("GET /credentials/:id/timeline", show_timeline)
 }
 
 fn show_recommendation(_: SignedIn<Text>, request: Request, id: Id) -> Recommendation {
@@ -38,6 +40,15 @@ fn show_impact(_: SignedIn<Text>, request: Request, id: Id, proposal: Proposal) 
     }
 
     impact.assess(state, Question { credential: id, at }, cutoff, now)
+  })
+}
+
+data Viewpoint is http.Query { at: Text? = none }
+
+fn show_timeline(_: SignedIn<Text>, request: Request, id: Id, viewpoint: Viewpoint) -> Timeline {
+  at = read_time("at", viewpoint.at) else Clock.now()
+  database.read(request, state => {
+    timeline.build(state, error.found(state.credentials.get(id)), Question { credential: id, at })
   })
 }
 
