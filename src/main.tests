@@ -382,3 +382,17 @@ test "the timeline has each cutoff at which something more is lost" {
     expect expired.text_at("regardless.broken_releases.0.release") == "inkjet-2"
   })
 }
+
+test "a credential vouches for each release that has one of its files inside" {
+  with_server(() => {
+    expect reader().get("/credentials/old/coverage").status() == 404
+    record_releases()
+    expect reader().get("/credentials/new/coverage").body
+      == `{"files":["laser.exe"],"releases":["laser-1"],"models":["laser"]}`
+
+    reply = reader().get("/credentials/old/coverage")
+    expect reply.json_at("files") == `["inkjet1.exe","inkjet2.exe","laser.sys"]`
+    expect reply.json_at("releases") == `["inkjet-1","inkjet-2","laser-1"]`
+    expect reply.json_at("models") == `["inkjet","laser"]`
+  })
+}

@@ -3,6 +3,8 @@ import error
 import time
 import server/http { Request, SignedIn }
 import server/verbs { Verbs }
+import ./catalog { Catalog }
+import ./coverage { Coverage }
 import ./cutoffs { Recommendation }
 import ./impact { Impact }
 import ./records { Id }
@@ -11,9 +13,17 @@ import ./survival { Question }
 import ./timeline { Timeline }
 
 pub fn add_routes(edit router: http.Router<Text>) {
+  router.read("GET /credentials/:id/coverage", show_coverage)
   router.read("GET /credentials/:id/recommendation", show_recommendation)
   router.read("GET /credentials/:id/impact", show_impact)
   router.read("GET /credentials/:id/timeline", show_timeline)
+}
+
+fn show_coverage(_: SignedIn<Text>, request: Request, id: Id) -> Coverage {
+  database.read(request, state => {
+    _ = error.found(state.credentials.get(id))
+    coverage.of_credential(Catalog.of(state), id)
+  })
 }
 
 fn show_recommendation(_: SignedIn<Text>, request: Request, id: Id) -> Recommendation {
