@@ -2,6 +2,8 @@
 // 2027-03-01.
 import json
 import tasks
+import server/access_test { Customer }
+import server/request_search
 import server/scenarios { Reply, TestClient, anonymous, as_user, kill, start, wait }
 
 with scenarios
@@ -395,4 +397,41 @@ test "a credential vouches for each release that has one of its files inside" {
     expect reply.json_at("releases") == `["inkjet-1","inkjet-2","laser-1"]`
     expect reply.json_at("models") == `["inkjet","laser"]`
   })
+}
+
+// Sends each kind of record, for the two tests below to copy and vary. They find each route by
+// themselves, including any that's added later.
+fn set_up_group(name: Str) -> Customer {
+  for id in [name, "{name}-spare"] {
+    _ = editor().put("/credentials/{id}", credential)
+    _ = revoke(id, "2026-01-01")
+    _ = editor().put("/systems/{id}", system_table)
+    _ = put_model(id, [name])
+    _ = put_file("{id}.sys", name, "2024-05-01")
+    _ = put_file("{id}.exe", name, none, ["{name}.sys"])
+    _ = put_release(id, "{name}.exe", [name], [name])
+    _ = editor().put("/incidents/{id}", unauthorized(name, "2023-06-01"))
+  }
+
+  _ = put_file("{name}.cab", name, none, ["{name}.sys", "{name}.exe"])
+  for digest in ["sha1", "sha384", "sha512"] {
+    signing = json.object().put("credential", name).put("digest", digest).finish()
+    _ = editor().put("/files/{name}.{digest}", `{"signings":[` + signing + "]}")
+  }
+
+  theft = json.object().put("kind", "suspected_theft").put("since", "2023-01-01T00:00:00Z")
+  report = json.object().put("credential", name).put("note", name).object("evidence", theft)
+  expect editor().put("/incidents/{name}-theft", report.finish()).status() == 201
+
+  Customer { people: [editor(), reader()], refused: [(reader(), "POST PUT PATCH DELETE /*")] }
+}
+
+test "a stranger sees nothing, and a reader changes nothing" {
+  set_time_limit(5m)
+  access_test.run(with_server, set_up_group, [:shared("/*")])
+}
+
+test "no sequence of requests breaks a rule, panics or gets a 500" (seed: request_search.Seed) {
+  set_time_limit(5m)
+  request_search.run(with_server, seed, set_up_group)
 }
