@@ -135,8 +135,10 @@ pub fn Forecast.needs(self) -> List<(Need, Survival)> {
 
   @catalog.systems.keys().flat_map(system => {
     survivals = @models_on(system)
-    needy = @catalog.models.filter(model => model.systems.has(system))
-    needy.map(model => (Need { model: model.id, system }, survivals.of_model(model.id)))
+    @catalog.models.filter_map(model => {
+      if not model.systems.has(system) { return none }
+      (Need { model: model.id, system }, survivals.of_model(model.id))
+    })
   })
 }
 
@@ -165,7 +167,9 @@ pub fn Forecast.offers(self) -> List<(Offer, Survival)> {
 
   @catalog.systems.keys().flat_map(system => {
     files = @files_on(system)
-    offered = @catalog.releases.filter(release => release.systems.has(system))
-    offered.map(release => (Offer { release: release.id, system }, files[release.package]))
+    @catalog.releases.filter_map(release => {
+      if not release.systems.has(system) { return none }
+      (Offer { release: release.id, system }, files[release.package])
+    })
   })
 }

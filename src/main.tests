@@ -419,6 +419,7 @@ fn set_up_group(name: Str) -> Customer {
     _ = editor().put("/files/{name}.{digest}", `{"signings":[` + signing + "]}")
   }
 
+  _ = editor().put("/incidents/{name}-unstamped", unauthorized(name, none))
   theft = json.object().put("kind", "suspected_theft").put("since", "2023-01-01T00:00:00Z")
   report = json.object().put("credential", name).put("note", name).object("evidence", theft)
   expect editor().put("/incidents/{name}-theft", report.finish()).status() == 201

@@ -150,14 +150,15 @@ fn mark_broken(forecast: Forecast, system_id: Text, cutoff: Moment) -> List<Bool
 
   catalog = forecast.catalog
   survivals = forecast.files_on(system_id)
-  offered = catalog.releases.filter(release => release.systems.has(system_id))
+  packages = catalog.releases.filter_map(release => {
+    if release.systems.has(system_id) { release.package } else { none }
+  })
+
   var marks = List.filled(catalog.files.size, false)
-  mark(edit marks, offered.map(release => release.package), survivals, cutoff)
+  mark(edit marks, packages, survivals, cutoff)
   for position in reverse 0..catalog.files.size {
     invariant marks.size == catalog.files.size
-    invariant every release in offered {
-      marks[release.package] or survivals[release.package].under(cutoff)
-    }
+    invariant every at in packages { marks[at] or survivals[at].under(cutoff) }
 
     invariant every at in 0..marks.size { not (marks[at] and survivals[at].under(cutoff)) }
     invariant every at in position..marks.size {

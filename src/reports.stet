@@ -1,28 +1,34 @@
 // The routes that answer questions about a credential. None of them changes anything.
 import error
 import time
-import server/http { Request, SignedIn }
+import server/http { Request, Response, SignedIn }
 import server/verbs { Verbs }
 import ./catalog { Catalog }
-import ./coverage { Coverage }
+import ./coverage
 import ./cutoffs { Recommendation }
-import ./impact { Impact }
+import ./impact
 import ./records { Id }
 import ./state { database }
 import ./survival { Question }
-import ./timeline { Timeline }
+import ./timeline
+
+// These limits leave room for the largest records that the quotas allow. Each of these routes
+// writes its JSON inside `database.read`, where long work doesn't hold up other requests.
+const whole_catalog = http.Options { time_limit: 300s, cpu: 10s, memory: 4 << 30 }
 
 pub fn add_routes(edit router: http.Router<Text>) {
-  router.read("GET /credentials/:id/coverage", show_coverage)
   router.read("GET /credentials/:id/recommendation", show_recommendation)
-  router.read("GET /credentials/:id/impact", show_impact)
-  router.read("GET /credentials/:id/timeline", show_timeline)
+  router.with(whole_catalog, group => {
+    group.read("GET /credentials/:id/coverage", show_coverage)
+    group.read("GET /credentials/:id/impact", show_impact)
+    group.read("GET /credentials/:id/timeline", show_timeline)
+  })
 }
 
-fn show_coverage(_: SignedIn<Text>, request: Request, id: Id) -> Coverage {
+fn show_coverage(_: SignedIn<Text>, request: Request, id: Id) -> Response {
   database.read(request, state => {
     _ = error.found(state.credentials.get(id))
-    coverage.of_credential(Catalog.of(state), id)
+    http.json_of(200, coverage.of_credential(Catalog.of(state), id))
   })
 }
 
@@ -35,7 +41,7 @@ fn show_recommendation(_: SignedIn<Text>, request: Request, id: Id) -> Recommend
 
 data Proposal is http.Query { cutoff: Text? = none, at: Text? = none }
 
-fn show_impact(_: SignedIn<Text>, request: Request, id: Id, proposal: Proposal) -> Impact {
+fn show_impact(_: SignedIn<Text>, request: Request, id: Id, proposal: Proposal) -> Response {
   now = Clock.now()
   given_cutoff = read_time("cutoff", proposal.cutoff)
   given_at = read_time("at", proposal.at)
@@ -49,16 +55,17 @@ fn show_impact(_: SignedIn<Text>, request: Request, id: Id, proposal: Proposal) 
       fail error.with_field(error.bad_request("can't be before the cutoff"), "at")
     }
 
-    impact.assess(state, Question { credential: id, at }, cutoff, now)
+    http.json_of(200, impact.assess(state, Question { credential: id, at }, cutoff, now))
   })
 }
 
 data Viewpoint is http.Query { at: Text? = none }
 
-fn show_timeline(_: SignedIn<Text>, request: Request, id: Id, viewpoint: Viewpoint) -> Timeline {
+fn show_timeline(_: SignedIn<Text>, request: Request, id: Id, viewpoint: Viewpoint) -> Response {
   at = read_time("at", viewpoint.at) else Clock.now()
   database.read(request, state => {
-    timeline.build(state, error.found(state.credentials.get(id)), Question { credential: id, at })
+    credential = error.found(state.credentials.get(id))
+    http.json_of(200, timeline.build(state, credential, Question { credential: id, at }))
   })
 }
 

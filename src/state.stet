@@ -12,6 +12,8 @@ pub type State {
   pub models: store.Table<Text, Model, store.InMemory, ModelIndexes> = store.Table(),
   pub releases: store.Table<Text, Release, store.InMemory, ReleaseIndexes> = store.Table(),
   pub incidents: store.Table<Text, Incident, store.InMemory, IncidentIndexes> = store.Table(),
+  // the size of every file's `contains` and every release's `models`, in all
+  pub link_count: Int = 0,
 }
 
 pub State is store.Tables
@@ -69,11 +71,20 @@ pub fn State.is_system_in_use(self, id: Str) -> Bool {
 
 pub fn State.is_model_in_use(self, id: Str) -> Bool { @releases.count_by(it => it.model, id) > 0 }
 
+// Brings `link_count` up to date with a change.
+fn State.count_links(edit self, before: State) {
+  in_files = @files.total_change(before.files, file => file.contains.size)
+  in_releases = @releases.total_change(before.releases, release => release.models.size)
+  @link_count += Int(in_files + in_releases)
+}
+
 pub State is saved_state.Stored {
+  fn add_to_change(before: State, edit after: State, edit _tx: Tx) { after.count_links(before) }
+
   // This runs after every change, whichever route made it. If a rule is broken, nothing is saved.
   fn rules(before: State, after: State, edit tx: Tx) {
     // A new table won't compile until it's listed here.
-    State { credentials, systems, files, models, releases, incidents } = after
+    State { credentials, systems, files, models, releases, incidents, link_count } = after
 
     files_are_fixed = files.all_changes(before.files, (_, was, now) => was is none or now is none)
     tx.guard_rule("a file never changes", files_are_fixed)
@@ -136,5 +147,31 @@ pub State is saved_state.Stored {
     })
 
     tx.guard_rule("a model that's in use stays", keeps_used_models)
+
+    // The quotas keep the records small enough to be evaluated on the day that it matters. A
+    // request may break one, and gets 409 with its message.
+    tx.guard_rule(
+      "credential quota",
+      credentials.size() <= 1000,
+      message: "At most 1,000 credentials fit.",
+    )
+    tx.guard_rule("system quota", systems.size() <= 50, message: "At most 50 systems fit.")
+    tx.guard_rule("file quota", files.size() <= 100_000, message: "At most 100,000 files fit.")
+    tx.guard_rule("model quota", models.size() <= 5000, message: "At most 5,000 models fit.")
+    tx.guard_rule(
+      "release quota",
+      releases.size() <= 10_000,
+      message: "At most 10,000 releases fit.",
+    )
+    tx.guard_rule(
+      "incident quota",
+      incidents.size() <= 10_000,
+      message: "At most 10,000 incidents fit.",
+    )
+    tx.guard_rule(
+      "link quota",
+      link_count <= 1_000_000,
+      message: "At most 1,000,000 links from packages to files and from releases to models fit.",
+    )
   }
 }

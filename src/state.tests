@@ -100,3 +100,54 @@ test "an incident never changes, and keeps its credential" {
   expect not is_allowed(state => state.incidents.put("another", theft_of("unknown")))
   expect not is_allowed(state => state.credentials.remove("stolen"))
 }
+
+test "each table can be filled to its quota, and no further" {
+  extra = each(0, 1)
+  sample = sample_state()
+  credential = sample.credentials.get("spare") else panic("the sample has it")
+  system = System { accepts: [], timestamp_authorities: [] }
+  allowed = [
+    is_allowed(
+      state => for i in state.credentials.size()..1000 + extra {
+        state.credentials.put("{i}", credential)
+      }
+    ),
+    is_allowed(
+      state => for i in state.systems.size()..50 + extra { state.systems.put("{i}", system) }
+    ),
+    is_allowed(
+      state => for i in state.files.size()..100_000 + extra {
+        state.files.put("{i}", signed_file("used", [], 0))
+      }
+    ),
+    is_allowed(
+      state => for i in state.models.size()..5000 + extra {
+        state.models.put("{i}", Model { name: "M", systems: [] })
+      }
+    ),
+    is_allowed(
+      state => for i in state.releases.size()..10_000 + extra {
+        state.releases.put("{i}", sample_release())
+      }
+    ),
+    is_allowed(
+      state => for i in state.incidents.size()..10_000 + extra {
+        state.incidents.put("{i}", theft_of("stolen"))
+      }
+    ),
+    is_allowed(state => state.link_count = 1_000_000 + extra),
+  ]
+
+  expect allowed.all(is_ok => is_ok == (extra == 0))
+}
+
+test "links are counted as files and releases come and go" {
+  var before = State {}, after = sample_state()
+  after.count_links(before)
+  expect after.link_count == 2
+
+  before = copy after
+  after.releases.remove("1.0")
+  after.count_links(before)
+  expect after.link_count == 1
+}

@@ -1,0 +1,111 @@
+#!/usr/bin/env python3
+"""Fills the built server to its quotas, and checks each report against what the records imply.
+
+Every release is offered on all 50 systems and breaks, so the reports are as long as they can be.
+With --worst, the ids and each system's table are as long as they can be too.
+"""
+import http.client, json, os, subprocess, sys, threading, time
+from concurrent.futures import ThreadPoolExecutor
+
+IS_WORST = "--worst" in sys.argv
+TOKEN = "ann-0123456789abcdef"
+SYSTEMS, MODELS, RELEASES, FILES = 50, 5_000, 10_000, 100_000
+LEAVES = FILES - RELEASES
+local = threading.local()
+
+
+def name(kind, number):
+    return f"{kind}{number:06}".ljust(100 if IS_WORST else 0, "x")
+
+
+def call(method, path, body=None, status=200):
+    if not hasattr(local, "connection"):
+        local.connection = http.client.HTTPConnection("127.0.0.1", int(os.environ["PORT"]))
+    headers = {"Authorization": f"Bearer {TOKEN}", "Content-Type": "application/json"}
+    local.connection.request(method, path, body and json.dumps(body), headers)
+    reply = local.connection.getresponse()
+    text = reply.read()
+    assert reply.status == status, (path, reply.status, text[:300])
+    return text
+
+
+def put_all(table, kind, numbers, record):
+    with ThreadPoolExecutor(32) as pool:
+        list(pool.map(lambda n: call("PUT", f"/{table}/{name(kind, n)}", record(n), 201), numbers))
+
+
+def report(path):
+    started = time.monotonic()
+    text = call("GET", f"/credentials/{name('c', 0)}/{path}")
+    print(f"{path}: {time.monotonic() - started:.1f} s, {len(text) >> 20} MiB", flush=True)
+    return json.loads(text)
+
+
+def issuer(number):
+    return f"{number:02}".rjust(200 if IS_WORST else 0, "i")
+
+
+def signings(number):
+    stamped = time.strftime("%Y-%m-%dT%H:%M:%SZ", time.gmtime(1_600_000_000 + number))
+    timestamp = {"authority": issuer(49), "time": stamped}
+    signing = {"credential": name("c", 0), "digest": "sha256", "timestamp": timestamp}
+    return [signing] * (8 if IS_WORST else 1)
+
+
+def fill():
+    rows = range(0 if IS_WORST else 47, 50)
+    table = {
+        "accepts": [{"issuer": issuer(row), "digest": "sha256"} for row in rows],
+        "timestamp_authorities": [issuer(row) for row in rows],
+    }
+    life = {"valid_from": "2020-01-01T00:00:00Z", "expires_at": "2100-01-01T00:00:00Z"}
+    systems = [name("s", n) for n in range(SYSTEMS)]
+    put_all("credentials", "c", [0], lambda _: {"issuer": issuer(49), **life})
+    put_all("systems", "s", range(SYSTEMS), lambda _: table)
+    call("PUT", "/systems/one-too-many", table, 409)
+    put_all("models", "m", range(MODELS), lambda _: {"name": "Printer", "systems": systems})
+    put_all("files", "f", range(LEAVES), lambda n: {"signings": signings(n)})
+
+    # Each release has 50 files and 50 models, which makes a million links.
+    put_all("files", "p", range(RELEASES), lambda n: {
+        "signings": signings(LEAVES + n),
+        "contains": [name("f", (n * 50 + i) % LEAVES) for i in range(50)],
+    })
+    release = lambda n, model_count: {
+        "package": name("p", n),
+        "models": [name("m", (n + i) % MODELS) for i in range(model_count)],
+        "systems": systems,
+    }
+    put_all("releases", "r", range(RELEASES), lambda n: release(n, 50))
+    call("PUT", f"/releases/{name('r', 0)}", release(0, 51), 409)
+
+
+def check_reports():
+    assert len(report("coverage")["releases"]) == RELEASES
+
+    impact = report("impact?cutoff=2020-01-01")
+    assert len(impact["stranded_models"]) == MODELS * SYSTEMS
+    assert len(impact["broken_releases"]) == RELEASES * SYSTEMS
+    signed = set()
+    for repair in impact["repairs"]:
+        assert signed.issuperset(repair["after"])
+        signed.add(repair["file"])
+    assert len(signed) == FILES
+
+    assert report("impact?cutoff=2021-01-01")["repairs"] == []
+
+    steps = report("timeline")["steps"]
+    assert len(steps) == RELEASES
+    assert sum(len(step["loses"]["stranded_models"]) for step in steps) == MODELS * SYSTEMS
+
+
+environment = {**os.environ, "EDITOR_TOKENS": f"ann:{TOKEN}"}
+with open("server.log", "w") as log:
+    server = subprocess.Popen(os.environ["PROGRAM"], env=environment, stdout=subprocess.PIPE, stderr=log)
+try:
+    assert server.stdout.readline(), "the server didn't start"
+    fill()
+    check_reports()
+finally:
+    server.terminate()
+    server.wait()
