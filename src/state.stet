@@ -87,17 +87,21 @@ pub State is saved_state.Stored {
     State { credentials, systems, files, models, releases, incidents, link_count } = after
 
     files_are_fixed = files.all_changes(before.files, (_, was, now) => was is none or now is none)
-    tx.guard_rule("a file never changes", files_are_fixed)
+    kept_files_are_fixed = tx.keeps_rule("a file never changes", files_are_fixed)
+    proved require kept_files_are_fixed
 
     incidents_are_fixed =
       incidents.all_changes(before.incidents, (_, was, now) => { was is none or now is none })
 
-    tx.guard_rule("an incident never changes", incidents_are_fixed)
+    kept_incidents_are_fixed = tx.keeps_rule("an incident never changes", incidents_are_fixed)
+    proved require kept_incidents_are_fixed
 
     incidents_resolve =
       incidents.all_new_values(before.incidents, it => it.credential, id => { credentials.has(id) })
 
-    tx.guard_rule("an incident refers to what's recorded", incidents_resolve)
+    kept_incidents_resolve =
+      tx.keeps_rule("an incident refers to what's recorded", incidents_resolve)
+    proved require kept_incidents_resolve
 
     files_resolve = files.all_changes(before.files, (_, _, now) => {
       file = now else return true
@@ -113,7 +117,8 @@ pub State is saved_state.Stored {
       ids => { ids.all(id => systems.has(id)) },
     )
 
-    tx.guard_rule("a model refers to what's recorded", models_resolve)
+    kept_models_resolve = tx.keeps_rule("a model refers to what's recorded", models_resolve)
+    proved require kept_models_resolve
 
     releases_resolve = releases.all_changes(before.releases, (_, _, now) => {
       release = now else return true
@@ -122,7 +127,8 @@ pub State is saved_state.Stored {
         and release.systems.all(id => systems.has(id))
     })
 
-    tx.guard_rule("a release refers to what's recorded", releases_resolve)
+    kept_releases_resolve = tx.keeps_rule("a release refers to what's recorded", releases_resolve)
+    proved require kept_releases_resolve
 
     keeps_used_credentials = credentials.all_changes(before.credentials, (id, _, now) => {
       now is not none or not after.is_credential_in_use(id)
