@@ -82,13 +82,7 @@ fn ModelSurvivals.add(edit self, model_ids: [Text], offered: Survival) {
       == ((old self).of_model(id).under(cutoff) or (model_ids.has(id) and offered.under(cutoff)))
   }
 
-  for done, model_id in model_ids {
-    invariant every id: Text, cutoff: Moment? {
-      @of_model(id).under(cutoff)
-        == ((old self).of_model(id).under(cutoff)
-          or (model_ids[..done].has(id) and offered.under(cutoff)))
-    }
-
+  for model_id in model_ids {
     @best[model_id] = survival.either(@of_model(model_id), offered)
   }
 }

@@ -157,10 +157,9 @@ fn mark_broken(forecast: Forecast, system_id: Text, cutoff: Moment) -> List<Bool
   var marks = List.filled(catalog.files.size, false)
   mark(edit marks, packages, survivals, cutoff)
   for position in reverse 0..catalog.files.size {
-    invariant marks.size == catalog.files.size
-    invariant every at in packages { marks[at] or survivals[at].under(cutoff) }
-
     invariant every at in 0..marks.size { not (marks[at] and survivals[at].under(cutoff)) }
+
+    // Going from the outermost files inward, a file's mark is final by the time that it's reached.
     invariant every at in position..marks.size {
       if marks[at] {
         every inner in catalog.files[at].inner { marks[inner] or survivals[inner].under(cutoff) }
@@ -183,11 +182,7 @@ fn mark(edit marks: List<Bool>, needed: [Size], survivals: [Survival], cutoff: M
     marks[at] == ((old marks)[at] or (needed.has(at) and not survivals[at].under(cutoff)))
   }
 
-  for done, position in needed {
-    invariant marks.size == survivals.size and every at in 0..marks.size {
-      marks[at] == ((old marks)[at] or (needed[..done].has(at) and not survivals[at].under(cutoff)))
-    }
-
+  for position in needed {
     if not survivals[position].under(cutoff) { marks[position] = true }
   }
 }

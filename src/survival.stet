@@ -116,13 +116,7 @@ fn of_own_signings(
   }
 
   var best = Survival.not_at_all
-  for done, signing in file.signings {
-    invariant every cutoff: Moment? {
-      best.under(cutoff) == any i in 0..done {
-        is_valid(catalog, system, file.signings[i], question, cutoff)
-      }
-    }
-
+  for signing in file.signings {
     best = either(best, of_signing(catalog, system, signing, question))
   }
 
@@ -137,14 +131,7 @@ fn with_inner(own: Survival, inner: [Size], files: [Survival]) -> Survival {
   }
 
   var worst = own
-  for done, at in inner {
-    invariant every cutoff: Moment? {
-      worst.under(cutoff)
-        == (own.under(cutoff) and every i in 0..done { files[inner[i]].under(cutoff) })
-    }
-
-    worst = both(worst, files[at])
-  }
+  for at in inner { worst = both(worst, files[at]) }
 
   worst
 }
@@ -161,11 +148,6 @@ pub fn of_files(catalog: Catalog, system: System, question: Question) -> List<Su
   var files = List<Survival>()
   for done, file in catalog.files {
     invariant files.size == done
-    invariant every at in 0..done {
-      every cutoff: Moment? {
-        files[at].under(cutoff) == installs(catalog, system, at, question, cutoff)
-      }
-    }
 
     files.push(with_inner(of_own_signings(catalog, system, file, question), file.inner, files))
   }
