@@ -22,3 +22,27 @@ SPEC.md is a short brief. These are the answers that the service gives until the
 5. The repair list misses nothing that a broken release needs, and has nothing that works as it is.
 6. A record that the service has acknowledged isn't lost, and nothing that it refers to can vanish.
 7. Only the group can read the records, and only its editors can change them.
+
+## Other rules
+- A file or an incident never changes. The same PUT again gets 200, and a different one 409. Other
+  records are replaced by a PUT.
+- A record can refer only to those that exist (422, with the `field`), and can't be deleted while another
+  refers to it (409). So inner files are recorded first, and a package can't contain itself.
+- A recorded revocation only moves earlier, and outlasts a PUT of its credential. `DELETE` on it is for
+  one that was recorded by mistake. It's a record of what the issuer did, so it's accepted even if it's
+  later than the recommended cutoff.
+- A proposed cutoff never lifts an earlier recorded revocation.
+- An incident counts from its evidence's time or from when it was recorded, whichever is earlier. Its
+  timestamp counts even if no system lists that authority. Deleting it, as a false alarm, moves the
+  recommendation back.
+- An impact's `at` can't be before its cutoff (400), since the revocation would look harmless.
+- An impact's "today" is now, with the credential left as it is, whatever `at` says.
+- The repair list covers every broken release, including old ones whose models have another driver. Delete
+  a release that's no longer offered.
+- A model that has no release for one of its systems is reported as stranded there, with nothing to sign.
+- Ids, issuers and authorities are compared exactly, including their case.
+- An id has up to 100 letters, digits, dots, underscores and hyphens, and a path with any other gets 404.
+  A name has up to 200 bytes, and a note 2,000. A file has up to 8 signings, a system 50 rows and 50
+  authorities, and a list of ids 1,000, with no repeats.
+- All files' `contains` and all releases' `models` have at most 1,000,000 entries together. A write over
+  any quota gets 409.

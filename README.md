@@ -1,3 +1,111 @@
 # Withdrawing a release credential
 
-An HTTP service that tracks which credentials vouch for which printer drivers. SPEC.md is the brief.
+An HTTP service that tracks which signing credentials vouch for which printer drivers. When one
+expires or may have been stolen, it recommends a cutoff, shows what would stop installing at that or
+any other cutoff, and lists the files to sign again. It holds only records, and never keys or files.
+
+## Running it
+
+    stet build
+    EDITOR_TOKENS=ann:[REDACTED] tmp/main
+
+It listens on 127.0.0.1:8080 (`HOST`, `PORT`) and keeps its records in data/ (`DATA`). `EDITOR_TOKENS`
+and the optional `READER_TOKENS` are lists of `name:token`, with commas between. Editors may change
+records, and readers may only ask. Behind a host name, set `HOSTS` to it.
+
+## An example
+
+A driver from May 2024 is inside an installer, and malware turns up that was signed that March.
+
+```sh
+api() { curl -sS -X "$1" "127.0.0.1:8080$2" -H 'Authorization: Bearer [REDACTED]' ${3:+--json "$3"}; echo; }
+signed='[{"credential": "2020", "digest": "sha256", "timestamp": {"authority": "Clock Co", "time": "2024-05-01T00:00:00Z"}}]'
+
+api PUT /credentials/2020 '{"issuer": "Root CA", "valid_from": "2020-01-01T00:00:00Z", "expires_at": "2030-01-01T00:00:00Z"}'
+api PUT /systems/win11 '{"accepts": [{"issuer": "Root CA", "digest": "sha256"}], "timestamp_authorities": ["Clock Co"]}'
+api PUT /models/laser-9 '{"name": "Laser 9", "systems": ["win11"]}'
+api PUT /files/laser-1.sys '{"signings": '"$signed"'}'
+api PUT /files/setup-1.exe '{"signings": '"$signed"', "contains": ["laser-1.sys"]}'
+api PUT /releases/1.0 '{"package": "setup-1.exe", "models": ["laser-9"], "systems": ["win11"]}'
+api PUT /incidents/malware '{"credential": "2020", "evidence": {"kind": "unauthorized_signing", "timestamp": {"authority": "Clock Co", "time": "2024-03-01T00:00:00Z"}}}'
+
+api GET /credentials/2020/timeline
+api GET '/credentials/2020/impact?at=2027-01-08'
+```
+
+The last line answers for the recommended cutoff:
+
+```json
+{
+  "cutoff": "2024-03-01T00:00:00.000Z",
+  "at": "2027-01-08T00:00:00.000Z",
+  "incidents_not_covered": [],
+  "stranded_models": [{"model": "laser-9", "system": "win11", "has_driver_today": true}],
+  "broken_releases": [{"release": "1.0", "system": "win11", "installs_today": true}],
+  "repairs": [
+    {"file": "laser-1.sys", "fails_on": ["win11"], "after": []},
+    {"file": "setup-1.exe", "fails_on": ["win11"], "after": ["laser-1.sys"]}
+  ]
+}
+```
+
+Sign the files in that order, record each under a new id, and point the release at the new package.
+
+## Records
+
+Each kind has `PUT`, `GET` and `DELETE /KIND/ID`, and `GET /KIND?limit=100&from=NEXT` lists it. You
+choose the ids. Times are RFC 3339, and `?` marks what's optional.
+
+| Kind | Body | Quota |
+|-|-|-|
+| credentials | `issuer`, `valid_from`, `expires_at` | 1,000 |
+| systems | `accepts`: rows of `issuer`, `digest`, `signed_before`?; `timestamp_authorities` | 50 |
+| files | `signings`: each a `credential`, `digest`, `timestamp`?; `contains`?: the files that it requires | 100,000 |
+| models | `name`; `systems` on which it needs a driver | 5,000 |
+| releases | `package`, which is a file; the `models` and `systems` that it's offered for | 10,000 |
+| incidents | `credential`, `note`?, `evidence`: `{"kind": "unauthorized_signing", "timestamp"?}` or `{"kind": "suspected_theft", "since"}` | 10,000 |
+
+A digest is `md5`, `sha1`, `sha256`, `sha384` or `sha512`. Record only files that have to be signed.
+Once an issuer has revoked a credential, send `PUT /credentials/ID/revocation` with its `cutoff`.
+
+A system takes a signing's time from its timestamp if it lists that authority, and otherwise uses the
+time of installing. It accepts the signing if that time is within the credential's life and before any
+cutoff, and a row of its table matches. It accepts a file if it accepts any of the file's signings.
+
+## Questions
+
+None of these changes anything. `cutoff`, and `at`, the time of installing, may be a time or a date,
+which means its start in UTC.
+
+| `GET /credentials/ID/…` | Answer |
+|-|-|
+| `coverage` | The files that it has signed, and the releases and models that have them inside |
+| `recommendation` | The latest safe `cutoff`, and its `basis`: `expiry`, `revocation` or an `incident` |
+| `impact?cutoff=…&at=…` | As above. `cutoff` defaults to the recommended one, and `at` to now or the cutoff, whichever is later. A cutoff is unsafe if it has `incidents_not_covered` |
+| `timeline?at=…` | Every cutoff up to `at`, which defaults to now. A cutoff loses what's in `regardless`, and in each of the `steps` at or after it |
+
+With the quotas for systems, files, models and releases full, an impact took about 2.5 s and the server
+0.8 GB. With every id and table at its longest too, it took 70 s and 4.5 GB.
+
+## What's proved, and what's tested
+
+Proved, for all records:
+- A package counts as installable on a system exactly when it and all its required files, at any
+  depth, are accepted there. Nothing is accepted from outside its credential's life, or from its cutoff
+  on. Matching a row of a system's table is only tested.
+- With a credential revoked from its recommended cutoff, no system accepts any of its recorded
+  unauthorized signings, at any time after the signing was reported.
+- A model is found stranded on a system exactly when it needs a driver there and none of its releases
+  installs.
+- In the repair list, no file comes twice or after a package that contains it. The list has every
+  broken release's package and every broken file inside one, and no file that installs.
+- No route edits a recorded file or incident.
+
+The proofs about packages, models and repairs start from a catalog that's built from the records, and
+end before the reply is written. Building the catalog, writing the reply, the timeline's steps, and
+leaving out files that no release needs are only tested, against a slow model on generated records.
+`coverage` and `incidents_not_covered` are tested by examples.
+
+Checked at run time: that the catalog has inner files first, that no record refers to a missing one, and
+the quotas. Tested: who may call each route, callers who act at once, and that acknowledged incidents
+survive crashes, power failures and a full disk.
