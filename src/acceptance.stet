@@ -22,6 +22,17 @@ pub fn accepts(system: System, credential: Credential, signing: Signing, at: Mom
   claim if result { credential.valid_from <= time < credential.expires_at }
   claim if result and credential.revoked_from is some(cutoff) { time < cutoff }
 
+  // Otherwise the system's table decides, and one row has to allow the whole signing.
+  spec is_in_force = credential.valid_from <= time < credential.expires_at
+    and if credential.revoked_from is some(cutoff) { time < cutoff }
+  claim if is_in_force {
+    result == any row in system.accepts {
+      row.issuer == credential.issuer
+        and row.digest == signing.digest
+        and if row.signed_before is some(retired) { time < retired }
+    }
+  }
+
   signed = signing_time(system, signing, at)
   if signed < credential.valid_from or signed >= credential.expires_at { return false }
   if credential.revoked_from is some(cutoff) and signed >= cutoff { return false }
