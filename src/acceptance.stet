@@ -42,3 +42,10 @@ pub fn accepts(system: System, credential: Credential, signing: Signing, at: Mom
       and not (row.signed_before is some(retired) and signed >= retired)
   })
 }
+
+// The credential as it would be if it were revoked from `cutoff`, or as it is if that's none.
+pub spec fn after_revoking(credential: Credential, cutoff: Moment?) -> Credential {
+  proposed = cutoff else return credential
+  if credential.revoked_from is some(recorded) and recorded < proposed { return credential }
+  Credential { ..credential, revoked_from: proposed }
+}

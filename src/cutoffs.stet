@@ -1,14 +1,20 @@
 // Which cutoff to recommend for a credential.
 import json { Json }
-import ./acceptance
+import ./acceptance { after_revoking }
 import ./records { Credential, Incident, Signing, System }
 import ./state { State }
 
 // The latest cutoff that shuts out whoever is behind an incident. They had the key by the time that
 // it was reported, whatever its timestamp says, and could sign again from then on.
 pub fn latest_safe_cutoff(incident: Incident) -> Moment {
-  claim result <= incident.reported_at
-  claim if incident.evidence is :suspected_theft(theft) { result <= theft.since }
+  claim match incident.evidence {
+    :unauthorized_signing(known) => if known.timestamp is some(stamp) {
+      result == min(stamp.time, incident.reported_at)
+    } else {
+      result == incident.reported_at
+    }
+    :suspected_theft(theft) => result == min(theft.since, incident.reported_at)
+  }
 
   earliest_sign = match incident.evidence {
     :unauthorized_signing(signing) => signing.timestamp?.time else incident.reported_at
@@ -64,16 +70,42 @@ pub fn recommend(state: State, credential_id: Str, credential: Credential) -> Re
 // Returns the ids of the incidents that a proposed cutoff comes too late for. A recorded revocation
 // that's earlier than the proposal stays in force.
 pub fn incidents_not_covered(state: State, credential_id: Str, proposed: Moment) -> List<Text> {
+  claim warns_rightly(result, state, credential_id, proposed)
+
   cutoff = min(proposed, state.credentials.get(credential_id)?.revoked_from else proposed)
   incidents = state.incidents.all_with_key(it => it.credential, credential_id).to_list()
   incidents.filter(((_, incident)) => latest_safe_cutoff(incident) < cutoff).map(((id, _)) => id)
+}
+
+// Whether `warned` has just the credential's incidents that `proposed` comes too late for.
+pub spec fn warns_rightly(
+  warned: [Text],
+  state: State,
+  credential_id: Str,
+  proposed: Moment,
+) -> Bool {
+  credential = state.credentials.row(credential_id) else return true
+  cutoff = after_revoking(credential, proposed).revoked_from else return false
+  is_exact = every id: Text {
+    warned.has(id)
+      == (state.incidents.row(id) is some(incident)
+        and incident.credential == credential_id
+        and latest_safe_cutoff(incident) < cutoff)
+  }
+
+  // An unauthorized signing never stays valid without a warning.
+  is_exact and every id: Text {
+    if state.incidents.row(id) is some(incident) and incident.credential == credential_id {
+      warned.has(id) or shuts_out(proposed, credential, incident)
+    }
+  }
 }
 
 // Whether, with the credential revoked from `cutoff`, no system accepts the incident's signing at
 // any time after it was reported. This is worded without looking at how a cutoff is chosen.
 spec fn shuts_out(cutoff: Moment, credential: Credential, incident: Incident) -> Bool {
   :unauthorized_signing(known) = incident.evidence else return true
-  revoked = Credential { ..credential, revoked_from: cutoff }
+  revoked = after_revoking(credential, cutoff)
   every system: System, signing: Signing, at: Moment {
     if signing.timestamp == known.timestamp and at >= incident.reported_at {
       not acceptance.accepts(system, revoked, signing, at)

@@ -1,20 +1,13 @@
 // Which cutoffs of one credential each file survives. An earlier cutoff never saves anything that a
 // later one breaks, so one pass over the files answers for every cutoff at once.
-import ./acceptance
+import ./acceptance { after_revoking }
 import ./catalog { Catalog, ListedFile }
-import ./records { Credential, Signing, System }
+import ./records { Signing, System }
 
 // What installs at the time `at`, if this credential is revoked?
 pub data Question { credential: Text, at: Moment }
 
 // ## What the answers have to mean
-
-// The credential as it would be if it were revoked from `cutoff`, or as it is if that's none.
-spec fn after_revoking(credential: Credential, cutoff: Moment?) -> Credential {
-  proposed = cutoff else return credential
-  if credential.revoked_from is some(recorded) and recorded < proposed { return credential }
-  Credential { ..credential, revoked_from: proposed }
-}
 
 spec fn is_valid(
   catalog: Catalog,
