@@ -410,6 +410,13 @@ fn set_up_group(name: Str) -> Customer {
     _ = put_file("{id}.sys", name, "2024-05-01")
     _ = put_file("{id}.exe", name, none, ["{name}.sys"])
     _ = put_release(id, "{name}.exe", [name], [name])
+  }
+
+  // The access test tries each kind of evidence under the id of the first incident that's sent. An
+  // incident never changes, so that id has to be free again, or the other kind only ever gets 409.
+  _ = editor().put("/incidents/{name}-false-alarm", unauthorized(name, none))
+  expect editor().delete("/incidents/{name}-false-alarm").status() == 204
+  for id in [name, "{name}-spare"] {
     _ = editor().put("/incidents/{id}", unauthorized(name, "2023-06-01"))
   }
 
