@@ -1,7 +1,8 @@
 // Which cutoffs of one credential each file and each printer model survives, on every system.
 import json { Json }
 import ./catalog { Catalog, ListedRelease }
-import ./survival { Question, Survival }
+import ./survival { Survival }
+import ./meaning { Question }
 
 pub type Forecast {
   pub readonly catalog: read Catalog,
@@ -14,10 +15,10 @@ pub type Forecast {
 
 // Whether `files` has the right survival for each of the catalog's files.
 spec fn describes(files: [Survival], catalog: Catalog, system_id: Str, question: Question) -> Bool {
-  system = catalog.systems.get(system_id) else return false
   files.size == catalog.files.size and every at in 0..files.size {
     every cutoff: Moment? {
-      files[at].under(cutoff) == survival.installs(catalog, system, at, question, cutoff)
+      files[at].under(cutoff)
+        == meaning.installs(catalog.state, system_id, catalog.files[at].id, question, cutoff)
     }
   }
 }
@@ -26,23 +27,23 @@ pub fn Forecast.new(catalog: Catalog, take question: Question) -> Forecast {
   claim identical(result.catalog, catalog) and result.question == question
 
   var files = Map<Text, List<Survival>>()
-  for system_id, system in catalog.systems {
+  for system_id, _ in catalog.systems {
     invariant every id, _ in catalog.systems {
       _rest.has(id) or (files.get(id) is some(found) and describes(found, catalog, id, question))
     }
 
-    files[system_id] = survival.of_files(catalog, system, question)
+    files[system_id] = survival.of_files(catalog, system_id, question)
   }
 
   Forecast { catalog, question, files }
 }
 
-pub spec fn Forecast.installs(self, system_id: Str, position: Int, cutoff: Moment?) -> Bool {
-  system = @catalog.systems.get(system_id) else return false
-  survival.installs(@catalog, system, position, @question, cutoff)
+pub spec fn Forecast.installs(self, system_id: Text, position: Int, cutoff: Moment?) -> Bool {
+  file = @catalog.files.get(position) else return false
+  meaning.installs(@catalog.state, system_id, file.id, @question, cutoff)
 }
 
-pub spec fn Forecast.serves(
+spec fn Forecast.serves(
   self,
   release: ListedRelease,
   model_id: Text,
@@ -55,11 +56,11 @@ pub spec fn Forecast.serves(
 }
 
 pub spec fn Forecast.has_driver(self, model_id: Text, system_id: Text, cutoff: Moment?) -> Bool {
-  any release in @catalog.releases { @serves(release, model_id, system_id, cutoff) }
+  meaning.has_driver(@catalog.state, model_id, system_id, @question, cutoff)
 }
 
 // Returns the survival of each of the catalog's files.
-pub fn Forecast.files_on(self, system_id: Str) -> [Survival] {
+pub fn Forecast.files_on(self, system_id: Text) -> [Survival] {
   require @catalog.systems.has(system_id)
   claim result.size == @catalog.files.size
   claim every at in 0..result.size {
@@ -111,8 +112,7 @@ pub fn Forecast.models_on(self, system_id: Text) -> ModelSurvivals {
 pub data Need is Json { model: Text, system: Text }
 
 pub spec fn Forecast.is_need(self, need: Need) -> Bool {
-  @catalog.systems.has(need.system)
-    and any model in @catalog.models { model.id == need.model and model.systems.has(need.system) }
+  meaning.needs_driver(@catalog.state, need.model, need.system)
 }
 
 // Returns every need, in order of system and then of model.
@@ -127,12 +127,34 @@ pub fn Forecast.needs(self) -> List<(Need, Survival)> {
     }
   }
 
-  @catalog.systems.keys().flat_map(system => {
-    survivals = @models_on(system)
-    @catalog.models.filter_map(model => {
-      if not model.systems.has(system) { return none }
-      (Need { model: model.id, system }, survivals.of_model(model.id))
-    })
+  var needs = List<(Need, Survival)>()
+  for system, _ in @catalog.systems {
+    invariant every need: Need {
+      (@is_need(need) and not _rest.has(need.system)) == any found in needs { found.0 == need }
+    }
+
+    needs.append(@needs_on(system))
+  }
+
+  needs
+}
+
+fn Forecast.needs_on(self, system: Text) -> List<(Need, Survival)> {
+  require @catalog.systems.has(system)
+  claim every need: Need {
+    (need.system == system and @is_need(need)) == any found in result { found.0 == need }
+  }
+
+  claim every found in result {
+    every cutoff: Moment? {
+      found.1.under(cutoff) == @has_driver(found.0.model, found.0.system, cutoff)
+    }
+  }
+
+  survivals = @models_on(system)
+  @catalog.models.filter_map(model => {
+    if not model.systems.has(system) { return none }
+    (Need { model: model.id, system }, survivals.of_model(model.id))
   })
 }
 

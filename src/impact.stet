@@ -5,7 +5,7 @@ import ./cutoffs
 import ./forecast { Forecast, Need, Offer }
 import ./repairs { Repair }
 import ./state { State }
-import ./survival { Question }
+import ./meaning { Question }
 
 pub data Impact is Json {
   cutoff: Moment,

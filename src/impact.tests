@@ -5,6 +5,7 @@ import random
 import ./records { Accepted, Credential, Digest, Id, Model, Release, Signing, System, Timestamp }
 import ./samples { add_file, day }
 import ./timeline
+import ./meaning { Question }
 
 const credential_ids: List<Id> = ["old", "new"]
 const system_ids: List<Id> = ["s1", "s2"]

@@ -9,8 +9,8 @@ import ./cutoffs { Recommendation }
 import ./impact
 import ./records { Id }
 import ./state { database }
-import ./survival { Question }
 import ./timeline
+import ./meaning { Question }
 
 // These limits leave room for the largest records that the quotas allow. Each of these routes
 // writes its JSON inside `database.read`, where long work doesn't hold up other requests.

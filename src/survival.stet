@@ -1,56 +1,9 @@
 // Which cutoffs of one credential each file survives. An earlier cutoff never saves anything that a
 // later one breaks, so one pass over the files answers for every cutoff at once.
-import ./acceptance { after_revoking }
+import ./acceptance
 import ./catalog { Catalog, ListedFile }
 import ./records { Signing, System }
-
-// What installs at the time `at`, if this credential is revoked?
-pub data Question { credential: Text, at: Moment }
-
-// ## What the answers have to mean
-
-spec fn is_valid(
-  catalog: Catalog,
-  system: System,
-  signing: Signing,
-  question: Question,
-  cutoff: Moment?,
-) -> Bool {
-  credential = catalog.credentials.get(signing.credential) else return false
-  applied = if signing.credential == question.credential { cutoff } else { none }
-  acceptance.accepts(system, after_revoking(credential, applied), signing, question.at)
-}
-
-// A file is accepted if any one of its signings is.
-spec fn is_accepted(
-  catalog: Catalog,
-  system: System,
-  file: ListedFile,
-  question: Question,
-  cutoff: Moment?,
-) -> Bool {
-  any signing in file.signings { is_valid(catalog, system, signing, question, cutoff) }
-}
-
-// A file installs only if it's accepted, and so is all that it requires, at any depth.
-pub spec fn installs(
-  catalog: Catalog,
-  system: System,
-  position: Int,
-  question: Question,
-  cutoff: Moment?,
-) -> Bool {
-  decreases max(position, 0)
-
-  if not 0 <= position < catalog.files.size { return false }
-  file = catalog.files[position]
-  if not is_accepted(catalog, system, file, question, cutoff) { return false }
-  every inner in file.inner {
-    inner < position and installs(catalog, system, inner, question, cutoff)
-  }
-}
-
-// ## Working them out
+import ./meaning { Question, installs, is_valid }
 
 pub type Survival = always | if_cutoff_after(Moment) | not_at_all
 
@@ -87,7 +40,7 @@ fn both(a: Survival, b: Survival) -> Survival {
 
 fn of_signing(catalog: Catalog, system: System, signing: Signing, question: Question) -> Survival {
   claim every cutoff: Moment? {
-    result.under(cutoff) == is_valid(catalog, system, signing, question, cutoff)
+    result.under(cutoff) == is_valid(catalog.state, system, signing, question, cutoff)
   }
 
   credential = catalog.credentials.get(signing.credential)
@@ -105,7 +58,8 @@ fn of_own_signings(
   question: Question,
 ) -> Survival {
   claim every cutoff: Moment? {
-    result.under(cutoff) == is_accepted(catalog, system, file, question, cutoff)
+    result.under(cutoff)
+      == any signing in file.signings { is_valid(catalog.state, system, signing, question, cutoff) }
   }
 
   var best = Survival.not_at_all
@@ -130,19 +84,35 @@ fn with_inner(own: Survival, inner: [Size], files: [Survival]) -> Survival {
 }
 
 // Returns the survival of each of the catalog's files on one system.
-pub fn of_files(catalog: Catalog, system: System, question: Question) -> List<Survival> {
+pub fn of_files(catalog: Catalog, system_id: Text, question: Question) -> List<Survival> {
+  require catalog.systems.has(system_id)
   claim result.size == catalog.files.size
   claim every at in 0..result.size {
     every cutoff: Moment? {
-      result[at].under(cutoff) == installs(catalog, system, at, question, cutoff)
+      result[at].under(cutoff)
+        == installs(catalog.state, system_id, catalog.files[at].id, question, cutoff)
     }
   }
 
+  system = catalog.systems[system_id]
   var files = List<Survival>()
   for done, file in catalog.files {
     invariant files.size == done
+    invariant every at in 0..done {
+      every cutoff: Moment? {
+        files[at].under(cutoff)
+          == installs(catalog.state, system_id, catalog.files[at].id, question, cutoff)
+      }
+    }
 
-    files.push(with_inner(of_own_signings(catalog, system, file, question), file.inner, files))
+    whole = with_inner(of_own_signings(catalog, system, file, question), file.inner, files)
+    prove every cutoff: Moment? {
+      whole.under(cutoff) == installs(catalog.state, system_id, file.id, question, cutoff)
+    } by {
+      meaning.installs_by_steps(catalog.state, system_id, file.id, question, cutoff)
+    }
+
+    files.push(whole)
   }
 
   files

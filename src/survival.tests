@@ -1,11 +1,12 @@
-import ./samples { add_file, base_state, day, signing, system }
+import ./samples { add_file, base_state, day, signing }
 import ./state { State }
+import ./meaning { Question }
 
 // On day 60, with "old" as the credential in question.
 fn survival_of(state: State, id: Str) -> Survival {
   catalog = Catalog.of(state)
   at = catalog.files.find_where(file => file.id == id) else panic("no such file")
-  of_files(catalog, system(), Question { credential: "old", at: day(60) })[at]
+  of_files(catalog, "win", Question { credential: "old", at: day(60) })[at]
 }
 
 test "a file lasts as long as its best signing" {

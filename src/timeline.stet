@@ -5,7 +5,7 @@ import ./cutoffs { Recommendation }
 import ./forecast { Forecast, Need, Offer }
 import ./records { Credential }
 import ./state { State }
-import ./survival { Question }
+import ./meaning { Question }
 
 // A cutoff loses what's in `regardless`, and in each step whose `cutoff` is at or after it. The
 // steps go from the latest to the earliest.

@@ -1,0 +1,168 @@
+// What the answers have to mean. These terms are worded on the stored records and their ids, and
+// know nothing of the catalog or of how an answer is worked out.
+import ./acceptance { after_revoking }
+import ./records { Signing, System }
+import ./state { State }
+
+// What installs at the time `at`, if this credential is revoked?
+pub data Question { credential: Text, at: Moment }
+
+// ## Files inside packages
+
+// The ids of the files that are directly inside this one.
+pub spec fn inner_files(state: State, file_id: Text) -> [Text] {
+  file = state.files.row(file_id) else return []
+  file.contains
+}
+
+spec fn contains_within(state: State, outer_id: Text, file_id: Text, levels: Int) -> Bool {
+  decreases max(levels, 0)
+
+  levels > 0 and any inner_id in inner_files(state, outer_id) {
+    inner_id == file_id or contains_within(state, inner_id, file_id, levels - 1)
+  }
+}
+
+spec data Depth { levels: Int }
+
+// Whether the first file has the second inside it, at any depth.
+pub spec fn contains(state: State, outer_id: Text, file_id: Text) -> Bool {
+  opaque
+  any depth: Depth { contains_within(state, outer_id, file_id, depth.levels) }
+}
+
+pub proof fn contains_by_steps(state: State, outer_id: Text, file_id: Text) {
+  claim contains(state, outer_id, file_id) == any inner_id in inner_files(state, outer_id) {
+    inner_id == file_id or contains(state, inner_id, file_id)
+  }
+
+  prove every depth: Depth {
+    if contains_within(state, outer_id, file_id, depth.levels) {
+      any inner_id in inner_files(state, outer_id) {
+        inner_id == file_id or contains(state, inner_id, file_id)
+      }
+    }
+  } by {
+    prove every inner_id in inner_files(state, outer_id) {
+      if contains_within(state, inner_id, file_id, depth.levels - 1) {
+        contains(state, inner_id, file_id)
+      }
+    } by {
+      contains_at(state, inner_id, file_id, Depth { levels: depth.levels - 1 })
+    }
+  }
+
+  prove every inner_id in inner_files(state, outer_id) {
+    if inner_id == file_id { contains(state, outer_id, file_id) }
+  } by {
+    contains_at(state, outer_id, file_id, Depth { levels: 1 })
+  }
+
+  prove every inner_id in inner_files(state, outer_id) {
+    every depth: Depth {
+      if contains_within(state, inner_id, file_id, depth.levels) {
+        contains(state, outer_id, file_id)
+      }
+    }
+  } by {
+    contains_at(state, outer_id, file_id, Depth { levels: depth.levels + 1 })
+  }
+}
+
+proof fn contains_at(state: State, outer_id: Text, file_id: Text, depth: Depth) {
+  claim if contains_within(state, outer_id, file_id, depth.levels) {
+    contains(state, outer_id, file_id)
+  }
+}
+
+// ## What installs
+
+// `cutoff` is none if the credential in question is left as it is.
+pub spec fn is_valid(
+  state: State,
+  system: System,
+  signing: Signing,
+  question: Question,
+  cutoff: Moment?,
+) -> Bool {
+  credential = state.credentials.row(signing.credential) else return false
+  applied = if signing.credential == question.credential { cutoff } else { none }
+  acceptance.accepts(system, after_revoking(credential, applied), signing, question.at)
+}
+
+// A file is accepted if any one of its signings is.
+pub spec fn is_accepted(
+  state: State,
+  system_id: Text,
+  file_id: Text,
+  question: Question,
+  cutoff: Moment?,
+) -> Bool {
+  system = state.systems.row(system_id) else return false
+  file = state.files.row(file_id) else return false
+  any signing in file.signings { is_valid(state, system, signing, question, cutoff) }
+}
+
+// A file installs only if it's accepted, and so is all that it requires, at any depth.
+pub spec fn installs(
+  state: State,
+  system_id: Text,
+  file_id: Text,
+  question: Question,
+  cutoff: Moment?,
+) -> Bool {
+  opaque
+  is_accepted(state, system_id, file_id, question, cutoff) and every inner_id: Text {
+    if contains(state, file_id, inner_id) {
+      is_accepted(state, system_id, inner_id, question, cutoff)
+    }
+  }
+}
+
+pub proof fn installs_by_steps(
+  state: State,
+  system_id: Text,
+  file_id: Text,
+  question: Question,
+  cutoff: Moment?,
+) {
+  claim installs(state, system_id, file_id, question, cutoff)
+    == (is_accepted(state, system_id, file_id, question, cutoff)
+      and every inner_id in inner_files(state, file_id) {
+        installs(state, system_id, inner_id, question, cutoff)
+      })
+
+  prove every other_id: Text {
+    contains(state, file_id, other_id) == any inner_id in inner_files(state, file_id) {
+      inner_id == other_id or contains(state, inner_id, other_id)
+    }
+  } by {
+    contains_by_steps(state, file_id, other_id)
+  }
+}
+
+// ## Models and releases
+
+// Unlike `has` on a list of Ids, this can be asked of any text.
+spec fn names(ids: [Text], id: Text) -> Bool { ids.has(id) }
+
+pub spec fn needs_driver(state: State, model_id: Text, system_id: Text) -> Bool {
+  state.systems.row(system_id) is not none
+    and state.models.row(model_id) is some(model)
+    and names(model.systems, system_id)
+}
+
+pub spec fn has_driver(
+  state: State,
+  model_id: Text,
+  system_id: Text,
+  question: Question,
+  cutoff: Moment?,
+) -> Bool {
+  any release_id: Text {
+    state.releases.row(release_id) is some(release)
+      and names(release.models, model_id)
+      and names(release.systems, system_id)
+      and installs(state, system_id, release.package, question, cutoff)
+  }
+}
