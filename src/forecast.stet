@@ -161,31 +161,49 @@ fn Forecast.needs_on(self, system: Text) -> List<(Need, Survival)> {
 // A release on one of the systems that it's offered for.
 pub data Offer is Json { release: Text, system: Text }
 
+pub spec fn Forecast.is_offer(self, offer: Offer) -> Bool {
+  meaning.is_offered(@catalog.state, offer.release, offer.system)
+}
+
+pub spec fn Forecast.offer_installs(self, offer: Offer, cutoff: Moment?) -> Bool {
+  meaning.release_installs(@catalog.state, offer.release, offer.system, @question, cutoff)
+}
+
 // Returns every offer, in order of system and then of release.
 pub fn Forecast.offers(self) -> List<(Offer, Survival)> {
-  claim every system, _ in @catalog.systems {
-    every release in @catalog.releases {
-      if release.systems.has(system) {
-        any found in result { found.0 == Offer { release: release.id, system } }
-      }
-    }
+  claim every offer: Offer {
+    @is_offer(offer) == any found in result { found.0 == offer }
   }
 
   claim every found in result {
-    any release in @catalog.releases {
-      release.id == found.0.release
-        and release.systems.has(found.0.system)
-        and every cutoff: Moment? {
-          found.1.under(cutoff) == @installs(found.0.system, release.package, cutoff)
-        }
-    }
+    every cutoff: Moment? { found.1.under(cutoff) == @offer_installs(found.0, cutoff) }
   }
 
-  @catalog.systems.keys().flat_map(system => {
-    files = @files_on(system)
-    @catalog.releases.filter_map(release => {
-      if not release.systems.has(system) { return none }
-      (Offer { release: release.id, system }, files[release.package])
-    })
+  var offers = List<(Offer, Survival)>()
+  for system, _ in @catalog.systems {
+    invariant every offer: Offer {
+      (@is_offer(offer) and not _rest.has(offer.system)) == any found in offers { found.0 == offer }
+    }
+
+    offers.append(@offers_on(system))
+  }
+
+  offers
+}
+
+fn Forecast.offers_on(self, system: Text) -> List<(Offer, Survival)> {
+  require @catalog.systems.has(system)
+  claim every offer: Offer {
+    (offer.system == system and @is_offer(offer)) == any found in result { found.0 == offer }
+  }
+
+  claim every found in result {
+    every cutoff: Moment? { found.1.under(cutoff) == @offer_installs(found.0, cutoff) }
+  }
+
+  files = @files_on(system)
+  @catalog.releases.filter_map(release => {
+    if not release.systems.has(system) { return none }
+    (Offer { release: release.id, system }, files[release.package])
   })
 }

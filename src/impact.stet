@@ -21,6 +21,31 @@ pub data BrokenRelease { release: Text, system: Text, installs_today: Bool }
 
 // "Today" is `now`, with the credential left as it is.
 pub fn assess(state: State, question: Question, cutoff: Moment, now: Moment) -> Impact {
+  spec as_of_today = Question { ..question, at: now }
+  claim result.cutoff == cutoff and result.at == question.at
+  claim cutoffs.warns_rightly(result.incidents_not_covered, state, question.credential, cutoff)
+
+  // It has every stranded model and every broken release, and no others.
+  claim every model: Text, system: Text {
+    meaning.is_stranded(state, model, system, question, cutoff)
+      == any row in result.stranded_models { row.model == model and row.system == system }
+  }
+
+  claim every release: Text, system: Text {
+    meaning.is_broken(state, release, system, question, cutoff)
+      == any row in result.broken_releases { row.release == release and row.system == system }
+  }
+
+  // Each is marked with whether it works today.
+  claim every row in result.stranded_models {
+    row.has_driver_today == meaning.has_driver(state, row.model, row.system, as_of_today, none)
+  }
+
+  claim every row in result.broken_releases {
+    row.installs_today
+      == meaning.release_installs(state, row.release, row.system, as_of_today, none)
+  }
+
   catalog = Catalog.of(state)
   proposed = Forecast(catalog, question)
   today = Forecast(catalog, Question { ..question, at: now })
@@ -55,5 +80,9 @@ fn stranded(forecast: Forecast, cutoff: Moment?) -> List<Need> {
 }
 
 fn broken(forecast: Forecast, cutoff: Moment?) -> List<Offer> {
+  claim every offer: Offer {
+    result.has(offer) == (forecast.is_offer(offer) and not forecast.offer_installs(offer, cutoff))
+  }
+
   forecast.offers().filter(found => not found.1.under(cutoff)).map(found => found.0)
 }

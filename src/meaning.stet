@@ -166,3 +166,42 @@ pub spec fn has_driver(
       and installs(state, system_id, release.package, question, cutoff)
   }
 }
+
+pub spec fn is_stranded(
+  state: State,
+  model_id: Text,
+  system_id: Text,
+  question: Question,
+  cutoff: Moment?,
+) -> Bool {
+  needs_driver(state, model_id, system_id)
+    and not has_driver(state, model_id, system_id, question, cutoff)
+}
+
+pub spec fn is_offered(state: State, release_id: Text, system_id: Text) -> Bool {
+  state.systems.row(system_id) is not none
+    and state.releases.row(release_id) is some(release)
+    and names(release.systems, system_id)
+}
+
+pub spec fn release_installs(
+  state: State,
+  release_id: Text,
+  system_id: Text,
+  question: Question,
+  cutoff: Moment?,
+) -> Bool {
+  state.releases.row(release_id) is some(release)
+    and installs(state, system_id, release.package, question, cutoff)
+}
+
+pub spec fn is_broken(
+  state: State,
+  release_id: Text,
+  system_id: Text,
+  question: Question,
+  cutoff: Moment?,
+) -> Bool {
+  is_offered(state, release_id, system_id)
+    and not release_installs(state, release_id, system_id, question, cutoff)
+}
