@@ -46,6 +46,10 @@ pub fn assess(state: State, question: Question, cutoff: Moment, now: Moment) -> 
       == meaning.release_installs(state, row.release, row.system, as_of_today, none)
   }
 
+  claim repairs.is_in_order(result.repairs, state)
+  claim repairs.is_exact(result.repairs, state, question, cutoff)
+  claim repairs.names_inner_repairs(result.repairs, state)
+
   catalog = Catalog.of(state)
   proposed = Forecast(catalog, question)
   today = Forecast(catalog, Question { ..question, at: now })

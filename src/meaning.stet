@@ -75,6 +75,42 @@ proof fn contains_at(state: State, outer_id: Text, file_id: Text, depth: Depth) 
   }
 }
 
+pub proof fn contains_is_transitive(state: State, outer_id: Text, middle_id: Text, file_id: Text) {
+  claim if contains(state, outer_id, middle_id) and contains(state, middle_id, file_id) {
+    contains(state, outer_id, file_id)
+  }
+
+  prove every depth: Depth {
+    if contains_within(state, outer_id, middle_id, depth.levels)
+        and contains(state, middle_id, file_id) {
+      contains(state, outer_id, file_id)
+    }
+  } by {
+    contains_through(state, outer_id, middle_id, file_id, depth.levels)
+  }
+}
+
+proof fn contains_through(
+  state: State,
+  outer_id: Text,
+  middle_id: Text,
+  file_id: Text,
+  levels: Int,
+) {
+  require contains_within(state, outer_id, middle_id, levels), contains(state, middle_id, file_id)
+  claim contains(state, outer_id, file_id)
+  decreases max(levels, 0)
+
+  contains_by_steps(state, outer_id, file_id)
+  prove every inner_id in inner_files(state, outer_id) {
+    if contains_within(state, inner_id, middle_id, levels - 1) {
+      contains(state, inner_id, file_id)
+    }
+  } by {
+    contains_through(state, inner_id, middle_id, file_id, levels - 1)
+  }
+}
+
 // ## What installs
 
 // `cutoff` is none if the credential in question is left as it is.
@@ -141,6 +177,29 @@ pub proof fn installs_by_steps(
   }
 }
 
+// A broken file breaks every package around it.
+pub proof fn installs_inside(
+  state: State,
+  system_id: Text,
+  outer_id: Text,
+  file_id: Text,
+  question: Question,
+  cutoff: Moment?,
+) {
+  claim if contains(state, outer_id, file_id)
+      and installs(state, system_id, outer_id, question, cutoff) {
+    installs(state, system_id, file_id, question, cutoff)
+  }
+
+  prove every other_id: Text {
+    if contains(state, outer_id, file_id) and contains(state, file_id, other_id) {
+      contains(state, outer_id, other_id)
+    }
+  } by {
+    contains_is_transitive(state, outer_id, file_id, other_id)
+  }
+}
+
 // ## Models and releases
 
 // Unlike `has` on a list of Ids, this can be asked of any text.
@@ -204,4 +263,44 @@ pub spec fn is_broken(
 ) -> Bool {
   is_offered(state, release_id, system_id)
     and not release_installs(state, release_id, system_id, question, cutoff)
+}
+
+// ## Repairs
+
+// Whether the file is, or is inside, the package of a release that's offered on the system.
+pub spec fn is_released(state: State, file_id: Text, system_id: Text) -> Bool {
+  any release_id: Text {
+    is_offered(state, release_id, system_id)
+      and state.releases.row(release_id) is some(release)
+      and (release.package == file_id or contains(state, release.package, file_id))
+  }
+}
+
+pub spec fn needs_repair(
+  state: State,
+  file_id: Text,
+  system_id: Text,
+  question: Question,
+  cutoff: Moment?,
+) -> Bool {
+  is_released(state, file_id, system_id)
+    and not installs(state, system_id, file_id, question, cutoff)
+}
+
+pub proof fn inner_files_are_released(state: State, outer_id: Text, system_id: Text) {
+  claim if is_released(state, outer_id, system_id) {
+    every file_id in inner_files(state, outer_id) { is_released(state, file_id, system_id) }
+  }
+
+  prove every file_id in inner_files(state, outer_id) { contains(state, outer_id, file_id) } by {
+    contains_by_steps(state, outer_id, file_id)
+  }
+
+  prove every file_id in inner_files(state, outer_id) {
+    every package: Text {
+      if contains(state, package, outer_id) { contains(state, package, file_id) }
+    }
+  } by {
+    contains_is_transitive(state, package, outer_id, file_id)
+  }
 }

@@ -1,74 +1,126 @@
 // Which files to sign again, and in what order. Signing a file changes its bytes, so each package
 // around it has to be built and signed again afterward.
 import json { Json }
-import ./catalog { Catalog }
+import ./catalog { Catalog, inner_files_come_first, released_files_are_listed }
 import ./forecast { Forecast }
+import ./meaning { Question }
+import ./state { State }
 import ./survival { Survival }
 
 // `after` is the files directly inside this one that are signed again first.
 pub data Repair is Json { file: Text, fails_on: List<Text>, after: List<Text> }
 
+// No file is signed twice, or after a package that contains it.
+pub spec fn is_in_order(repairs: [Repair], state: State) -> Bool {
+  every later in 0..repairs.size {
+    every earlier in 0..later {
+      repairs[earlier].file != repairs[later].file
+        and not meaning.contains(state, repairs[earlier].file, repairs[later].file)
+    }
+  }
+}
+
+// A file is listed, and fails on a system, exactly when a release needs it there and it doesn't
+// install.
+pub spec fn is_exact(repairs: [Repair], state: State, question: Question, cutoff: Moment) -> Bool {
+  (every repair in repairs { repair.fails_on.size > 0 }) and every file_id: Text, system_id: Text {
+    meaning.needs_repair(state, file_id, system_id, question, cutoff)
+      == any repair in repairs { repair.file == file_id and repair.fails_on.has(system_id) }
+  }
+}
+
+// Each `after` has just the listed files that are directly inside its own.
+pub spec fn names_inner_repairs(repairs: [Repair], state: State) -> Bool {
+  every repair in repairs {
+    every file_id: Text {
+      repair.after.has(file_id)
+        == (meaning.inner_files(state, repair.file).has(file_id)
+          and any other in repairs { other.file == file_id })
+    }
+  }
+}
+
 pub fn list(forecast: Forecast, cutoff: Moment) -> List<Repair> {
+  spec state = forecast.catalog.state
+  claim is_in_order(result, state)
+  claim is_exact(result, state, forecast.question, cutoff)
+  claim names_inner_repairs(result, state)
+
   steps = plan(forecast, cutoff)
   planned = Set.of(steps.map(step => step.position))
   files = forecast.catalog.files
-  steps.map(step => Repair {
+  prove every outer in 0..files.size {
+    every later in outer..files.size {
+      not meaning.contains(state, files[outer].id, files[later].id)
+    }
+  } by {
+    inner_files_come_first(forecast.catalog, outer, files[later].id)
+  }
+
+  repairs = steps.map(step => Repair {
     file: files[step.position].id,
     fails_on: step.fails_on,
-    after: files[step.position].inner.filter(at => planned.has(at)).map(at => files[at].id),
+    after: planned_inside(forecast.catalog, step.position, planned),
   })
+
+  prove every file_id: Text, system_id: Text {
+    if meaning.is_released(state, file_id, system_id) {
+      any at in 0..files.size { files[at].id == file_id }
+    }
+  } by {
+    released_files_are_listed(forecast.catalog, file_id, system_id)
+  }
+
+  prove every at in 0..files.size {
+    every system_id: Text {
+      is_planned(steps, at, system_id) == any repair in repairs {
+        repair.file == files[at].id and repair.fails_on.has(system_id)
+      }
+    }
+  }
+
+  prove every at in 0..files.size {
+    planned.has(at) == any other in repairs { other.file == files[at].id }
+  }
+
+  repairs
+}
+
+// Returns the ids of the `planned` files that are directly inside the one at `position`.
+fn planned_inside(catalog: Catalog, position: Size, planned: Set<Size>) -> List<Text> {
+  require position < catalog.files.size
+  claim every file_id: Text {
+    result.has(file_id)
+      == (meaning.inner_files(catalog.state, catalog.files[position].id).has(file_id)
+        and any at in 0..catalog.files.size { planned.has(at) and catalog.files[at].id == file_id })
+  }
+
+  catalog.files[position].inner.filter(at => planned.has(at)).map(at => catalog.files[at].id)
 }
 
 data Step { position: Size, fails_on: List<Text> }
-
-// Whether the file at `outer` has the one at `position` inside it, at any depth.
-spec fn contains(catalog: Catalog, outer: Int, position: Int) -> Bool {
-  claim if result { position < outer }
-  decreases max(outer, 0)
-
-  if not 0 <= outer < catalog.files.size { return false }
-  any inner in catalog.files[outer].inner {
-    inner < outer and (inner == position or contains(catalog, inner, position))
-  }
-}
 
 spec fn is_planned(steps: [Step], position: Int, system_id: Text) -> Bool {
   any step in steps { step.position == position and step.fails_on.has(system_id) }
 }
 
+spec fn needs_repair(forecast: Forecast, position: Int, system_id: Text, cutoff: Moment) -> Bool {
+  file = forecast.catalog.files.get(position) else return false
+  meaning.needs_repair(forecast.catalog.state, file.id, system_id, forecast.question, cutoff)
+}
+
 fn plan(forecast: Forecast, cutoff: Moment) -> List<Step> {
-  spec catalog = forecast.catalog
+  claim every step in result {
+    step.position < forecast.catalog.files.size and step.fails_on.size > 0
+  }
 
-  // No file is signed after a package that contains it, or twice.
   claim every later in 0..result.size {
-    every earlier in 0..later {
-      result[earlier].position != result[later].position
-        and not contains(catalog, result[earlier].position, result[later].position)
-    }
+    every earlier in 0..later { result[earlier].position < result[later].position }
   }
 
-  // It has the package of every broken release, and every broken file inside a file that it has.
-  claim every system_id, _ in catalog.systems {
-    every release in catalog.releases {
-      if release.systems.has(system_id)
-          and not forecast.installs(system_id, release.package, cutoff) {
-        is_planned(result, release.package, system_id)
-      }
-    }
-  }
-
-  claim every step in result {
-    step.position < catalog.files.size and every system_id in step.fails_on {
-      every inner in catalog.files[step.position].inner {
-        forecast.installs(system_id, inner, cutoff) or is_planned(result, inner, system_id)
-      }
-    }
-  }
-
-  // It has nothing that works as it is.
-  claim every step in result {
-    step.fails_on.size > 0 and every system_id in step.fails_on {
-      not forecast.installs(system_id, step.position, cutoff)
+  claim every position in 0..forecast.catalog.files.size {
+    every system_id: Text {
+      is_planned(result, position, system_id) == needs_repair(forecast, position, system_id, cutoff)
     }
   }
 
@@ -120,33 +172,66 @@ fn marked_systems(system_ids: [Text], marks: [List<Bool>], position: Size) -> Li
   marked
 }
 
-spec fn are_marks_right(
+// Whether each broken file that's directly inside a marked one is marked too.
+spec fn are_marks_closed(
   marks: [Bool],
   forecast: Forecast,
   system_id: Text,
   cutoff: Moment,
 ) -> Bool {
-  catalog = forecast.catalog
-  if marks.size != catalog.files.size { return false }
-  has_packages = every release in catalog.releases {
-    marks[release.package]
-      or not release.systems.has(system_id)
-      or forecast.installs(system_id, release.package, cutoff)
-  }
-
-  has_packages and every at in 0..marks.size {
+  marks.size == forecast.catalog.files.size and every at in 0..marks.size {
     if marks[at] {
-      not forecast.installs(system_id, at, cutoff) and every inner in catalog.files[at].inner {
+      every inner in forecast.catalog.files[at].inner {
         marks[inner] or forecast.installs(system_id, inner, cutoff)
       }
     }
   }
 }
 
+// Then so is each broken file at any depth.
+proof fn marks_reach_inside(
+  marks: [Bool],
+  forecast: Forecast,
+  system_id: Text,
+  cutoff: Moment,
+  outer: Size,
+  position: Size,
+) {
+  spec files = forecast.catalog.files
+  spec state = forecast.catalog.state
+
+  require are_marks_closed(marks, forecast, system_id, cutoff)
+  require outer < files.size, position < files.size
+  require marks[outer] or forecast.installs(system_id, outer, cutoff)
+  require meaning.contains(state, files[outer].id, files[position].id)
+
+  claim marks[position] or forecast.installs(system_id, position, cutoff)
+
+  decreases outer
+
+  meaning.installs_inside(
+    state,
+    system_id,
+    files[outer].id,
+    files[position].id,
+    forecast.question,
+    cutoff,
+  )
+  meaning.contains_by_steps(state, files[outer].id, files[position].id)
+  prove every inner in files[outer].inner {
+    if marks[outer] and meaning.contains(state, files[inner].id, files[position].id) {
+      marks[position] or forecast.installs(system_id, position, cutoff)
+    }
+  } by {
+    marks_reach_inside(marks, forecast, system_id, cutoff, inner, position)
+  }
+}
+
 // Marks each file that a release needs on this system, and that wouldn't install there.
 fn mark_broken(forecast: Forecast, system_id: Text, cutoff: Moment) -> List<Bool> {
   require forecast.catalog.systems.has(system_id)
-  claim are_marks_right(result, forecast, system_id, cutoff)
+  claim result.size == forecast.catalog.files.size
+  claim every at in 0..result.size { result[at] == needs_repair(forecast, at, system_id, cutoff) }
 
   catalog = forecast.catalog
   survivals = forecast.files_on(system_id)
@@ -158,6 +243,13 @@ fn mark_broken(forecast: Forecast, system_id: Text, cutoff: Moment) -> List<Bool
   mark(edit marks, packages, survivals, cutoff)
   for position in reverse 0..catalog.files.size {
     invariant every at in 0..marks.size { not (marks[at] and survivals[at].under(cutoff)) }
+    invariant every at in 0..marks.size {
+      if marks[at] {
+        meaning.is_released(catalog.state, catalog.files[at].id, system_id)
+      }
+    }
+
+    invariant every at in packages { marks[at] or survivals[at].under(cutoff) }
 
     // Going from the outermost files inward, a file's mark is final by the time that it's reached.
     invariant every at in position..marks.size {
@@ -167,8 +259,20 @@ fn mark_broken(forecast: Forecast, system_id: Text, cutoff: Moment) -> List<Bool
     }
 
     if marks[position] {
+      proof meaning.inner_files_are_released(catalog.state, catalog.files[position].id, system_id)
       mark(edit marks, catalog.files[position].inner, survivals, cutoff)
     }
+  }
+
+  prove are_marks_closed(marks, forecast, system_id, cutoff)
+  prove every package in packages {
+    every at in 0..marks.size {
+      if meaning.contains(catalog.state, catalog.files[package].id, catalog.files[at].id) {
+        marks[at] or forecast.installs(system_id, at, cutoff)
+      }
+    }
+  } by {
+    marks_reach_inside(marks, forecast, system_id, cutoff, package, at)
   }
 
   marks
