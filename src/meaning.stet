@@ -304,3 +304,41 @@ pub proof fn inner_files_are_released(state: State, outer_id: Text, system_id: T
     contains_is_transitive(state, package, outer_id, file_id)
   }
 }
+
+// ## Coverage
+
+pub spec fn is_signed_by(state: State, file_id: Text, credential_id: Str) -> Bool {
+  file = state.files.row(file_id) else return false
+  any signing in file.signings { signing.credential == credential_id }
+}
+
+// Whether the credential has signed the file, or any that's inside it.
+pub spec fn involves(state: State, file_id: Text, credential_id: Str) -> Bool {
+  opaque
+  is_signed_by(state, file_id, credential_id) or any inner_id: Text {
+    contains(state, file_id, inner_id) and is_signed_by(state, inner_id, credential_id)
+  }
+}
+
+pub proof fn involves_by_steps(state: State, file_id: Text, credential_id: Str) {
+  claim involves(state, file_id, credential_id)
+    == (is_signed_by(state, file_id, credential_id)
+      or any inner_id in inner_files(state, file_id) { involves(state, inner_id, credential_id) })
+
+  prove every other_id: Text {
+    contains(state, file_id, other_id) == any inner_id in inner_files(state, file_id) {
+      inner_id == other_id or contains(state, inner_id, other_id)
+    }
+  } by {
+    contains_by_steps(state, file_id, other_id)
+  }
+}
+
+pub spec fn vouches_for(state: State, credential_id: Str, release_id: Text) -> Bool {
+  state.releases.row(release_id) is some(release)
+    and involves(state, release.package, credential_id)
+}
+
+pub spec fn is_release_for(state: State, release_id: Text, model_id: Text) -> Bool {
+  state.releases.row(release_id) is some(release) and names(release.models, model_id)
+}
