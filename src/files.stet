@@ -42,6 +42,17 @@ fn put(editor: Staff<Text>, request: Request, id: Id, sent: SentFile) -> Respons
 // Fails unless all that the file refers to has been recorded, so no file can come to contain
 // itself.
 fn resolve(state: State, sent: SentFile) -> File {
+  claim succeeds
+    == ((every signing in sent.signings { state.credentials.row(signing.credential) is not none })
+      and every inner_id in sent.contains { state.files.row(inner_id) is not none })
+  claim if succeeds {
+    result.signings == sent.signings
+      and result.contains == sent.contains
+      and every inner_id in sent.contains {
+        state.files.row(inner_id) is some(inner) and inner.level < result.level
+      }
+  }
+
   for at, signing in sent.signings {
     if not state.credentials.has(signing.credential) {
       fail replies.not_recorded("signings[{at}].credential")

@@ -1,7 +1,7 @@
 // What the answers have to mean. These terms are worded on the stored records and their ids, and
 // know nothing of the catalog or of how an answer is worked out.
 import ./acceptance { after_revoking }
-import ./records { Signing, System }
+import ./records { Signing, System, names }
 import ./state { State }
 
 // What installs at the time `at`, if this credential is revoked?
@@ -201,9 +201,6 @@ pub proof fn installs_inside(
 }
 
 // ## Models and releases
-
-// Unlike `has` on a list of Ids, this can be asked of any text.
-spec fn names(ids: [Text], id: Text) -> Bool { ids.has(id) }
 
 pub spec fn needs_driver(state: State, model_id: Text, system_id: Text) -> Bool {
   state.systems.row(system_id) is not none

@@ -12,6 +12,9 @@ pub type Ids = List<Id>
   where it.size <= 1000 and Set.of(it).size == it.size,
     "must have at most 1000 ids, with no repeats"
 
+// Unlike `has` on a list of Ids, this can be asked of any text.
+pub spec fn names(ids: [Text], id: Text) -> Bool { ids.has(id) }
+
 pub type Label = Text where not it.is_blank() and it.size <= 200, "must be 1 to 200 bytes of text"
 
 // A code signing certificate. It covers signings from `valid_from` up to, but not at, `expires_at`.

@@ -2,7 +2,7 @@
 // synced to a log on disk before its response is sent.
 import server/saved_state { Tx }
 import server/store
-import ./records { Credential, File, Incident, Model, Release, System }
+import ./records { Credential, File, Incident, Model, Release, System, names }
 
 // Each table's key is its records' id.
 pub type State {
@@ -24,6 +24,15 @@ pub data FileIndexes { credential: store.Index<Text>, inner: store.Index<Text> }
 
 pub FileIndexes is store.Indexes<Text, File> {
   fn add_keys(edit self, _id: Text, file: File) {
+    claim every id: Text {
+      @credential.has(id)
+        == ((old @credential).has(id) or any signing in file.signings { signing.credential == id })
+    }
+
+    claim every id: Text {
+      @inner.has(id) == ((old @inner).has(id) or names(file.contains, id))
+    }
+
     for signing in file.signings { @credential.add(signing.credential) }
     for id in file.contains { @inner.add(id) }
   }
@@ -33,6 +42,10 @@ pub data ModelIndexes { system: store.Index<Text> }
 
 pub ModelIndexes is store.Indexes<Text, Model> {
   fn add_keys(edit self, _id: Text, model: Model) {
+    claim every id: Text {
+      @system.has(id) == ((old @system).has(id) or names(model.systems, id))
+    }
+
     for id in model.systems { @system.add(id) }
   }
 }
@@ -45,9 +58,32 @@ pub data ReleaseIndexes {
 
 pub ReleaseIndexes is store.Indexes<Text, Release> {
   fn add_keys(edit self, _id: Text, release: Release) {
+    claim every id: Text {
+      @package.has(id) == ((old @package).has(id) or release.package == id)
+    }
+
+    claim every id: Text {
+      @model.has(id) == ((old @model).has(id) or names(release.models, id))
+    }
+
+    claim every id: Text {
+      @system.has(id) == ((old @system).has(id) or names(release.systems, id))
+    }
+
     @package.add(release.package)
     for id in release.models { @model.add(id) }
-    for id in release.systems { @system.add(id) }
+
+    // Giving this loop an index would count as a change to the saved types.
+    spec var done = 0
+    for id in release.systems {
+      invariant 0 <= done <= release.systems.size
+      invariant every key: Text {
+        @system.has(key) == ((old @system).has(key) or names(release.systems[..done], key))
+      }
+
+      @system.add(id)
+      spec done += 1
+    }
   }
 }
 
@@ -70,6 +106,40 @@ pub fn State.is_system_in_use(self, id: Str) -> Bool {
 }
 
 pub fn State.is_model_in_use(self, id: Str) -> Bool { @releases.count_by(it => it.model, id) > 0 }
+
+// Whether all that any record refers to is recorded, and each file is above those inside it.
+pub spec fn State.is_whole(self) -> Bool {
+  files_are_whole = every id: Text {
+    if @files.row(id) is some(file) {
+      (every signing in file.signings { @credentials.row(signing.credential) is not none })
+        and every inner_id in file.contains {
+          @files.row(inner_id) is some(inner) and inner.level < file.level
+        }
+    }
+  }
+
+  models_are_whole = every id: Text {
+    if @models.row(id) is some(model) {
+      every system_id in model.systems { @systems.row(system_id) is not none }
+    }
+  }
+
+  releases_are_whole = every id: Text {
+    if @releases.row(id) is some(release) {
+      @files.row(release.package) is not none
+        and (every model_id in release.models { @models.row(model_id) is not none })
+        and every system_id in release.systems { @systems.row(system_id) is not none }
+    }
+  }
+
+  incidents_are_whole = every id: Text {
+    if @incidents.row(id) is some(incident) { @credentials.row(incident.credential) is not none }
+  }
+
+  files_are_whole and models_are_whole and releases_are_whole and incidents_are_whole
+}
+
+pub proof fn new_state_is_whole() { claim State {}.is_whole() }
 
 // Brings `link_count` up to date with a change.
 fn State.count_links(edit self, before: State) {
@@ -109,7 +179,11 @@ pub State is saved_state.Stored {
         and file.contains.all(id => files.get(id) is some(inner) and inner.level < file.level)
     })
 
-    tx.guard_rule("a file refers to what's recorded, and is above what it contains", files_resolve)
+    kept_files_resolve = tx.keeps_rule(
+      "a file refers to what's recorded, and is above what it contains",
+      files_resolve,
+    )
+    proved require kept_files_resolve
 
     models_resolve = models.all_new_values(
       before.models,
@@ -134,25 +208,35 @@ pub State is saved_state.Stored {
       now is not none or not after.is_credential_in_use(id)
     })
 
-    tx.guard_rule("a credential that's in use stays", keeps_used_credentials)
+    kept_used_credentials =
+      tx.keeps_rule("a credential that's in use stays", keeps_used_credentials)
+    proved require kept_used_credentials
 
     keeps_used_files = files.all_changes(before.files, (id, _, now) => {
       now is not none or not after.is_file_in_use(id)
     })
 
-    tx.guard_rule("a file that's in use stays", keeps_used_files)
+    kept_used_files = tx.keeps_rule("a file that's in use stays", keeps_used_files)
+    proved require kept_used_files
 
     keeps_used_systems = systems.all_changes(before.systems, (id, _, now) => {
       now is not none or not after.is_system_in_use(id)
     })
 
-    tx.guard_rule("a system that's in use stays", keeps_used_systems)
+    kept_used_systems = tx.keeps_rule("a system that's in use stays", keeps_used_systems)
+    proved require kept_used_systems
 
     keeps_used_models = models.all_changes(before.models, (id, _, now) => {
       now is not none or not after.is_model_in_use(id)
     })
 
-    tx.guard_rule("a model that's in use stays", keeps_used_models)
+    kept_used_models = tx.keeps_rule("a model that's in use stays", keeps_used_models)
+    proved require kept_used_models
+
+    // The rules above look only at what changed. This says what they're for, of all the rows.
+    if not tx.skips_proof {
+      proved require if before.is_whole() { after.is_whole() }
+    }
 
     // The quotas keep the records small enough to be evaluated on the day that it matters. A
     // request may break one, and gets 409 with its message.
