@@ -19,6 +19,12 @@ import ./state { database }
 import ./systems
 
 fn add_routes(edit router: http.Router<Text>) {
+  // Only an editor may use a route that writes, and only the health check is open to a stranger.
+  claim before http.Router.adds(_, route, _) { route.entry is :staff or not route.writes }
+  claim before http.Router.adds(_, route, _) {
+    route.entry is :staff | :credential or route.text == "GET /healthz"
+  }
+
   credentials.add_routes(edit router)
   systems.add_routes(edit router)
   files.add_routes(edit router)

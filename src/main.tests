@@ -44,6 +44,23 @@ test "only an editor may record a credential" {
   })
 }
 
+test "a reader who has an editor's name is still a reader" {
+  tokens = ["EDITOR_TOKENS=ann:ann-0123456789abcdef", "READER_TOKENS=ann:rae-0123456789abcdef"]
+  scenarios.run(main, settings: tokens, () => {
+    expect editor().put("/credentials/old", credential).status() == 201
+    expect reader().get("/credentials/old").status() == 200
+    expect reader().delete("/credentials/old").status() == 403
+  })
+}
+
+test "with no readers listed, only an editor can read" {
+  scenarios.run(main, settings: ["EDITOR_TOKENS=ann:ann-0123456789abcdef"], () => {
+    expect editor().get("/credentials").status() == 200
+    expect reader().get("/credentials").status() == 401
+    expect anonymous().with_header("authorization", "Bearer ").get("/credentials").status() == 401
+  })
+}
+
 test "a credential has to be valid before it expires" {
   with_server(() => {
     expect editor().put("/credentials/old", credential.replace("2030", "2020")).status() == 400
