@@ -6,9 +6,9 @@ import server/verbs { Verbs }
 import ./catalog { Catalog }
 import ./coverage
 import ./cutoffs { Recommendation }
-import ./impact
+import ./impact { Impact }
 import ./records { Id }
-import ./state { database }
+import ./state { database, State }
 import ./timeline
 import ./meaning { Question }
 
@@ -45,18 +45,46 @@ fn show_impact(_: SignedIn<Text>, request: Request, id: Id, proposal: Proposal) 
   now = Clock.now()
   given_cutoff = read_time("cutoff", proposal.cutoff)
   given_at = read_time("at", proposal.at)
-  database.read(request, state => {
-    credential = error.found(state.credentials.get(id))
+  database.read(
+    request,
+    state => http.json_of(200, impact_of(state, id, given_cutoff, given_at, now)),
+  )
+}
+
+// Fills in the times that weren't given.
+fn impact_of(
+  state: State,
+  id: Id,
+  given_cutoff: Moment?,
+  given_at: Moment?,
+  now: Moment,
+) -> Impact {
+  claim if state.credentials.row(id) is some(credential) {
     cutoff = given_cutoff else cutoffs.recommend(state, id, credential).cutoff
     at = given_at else max(now, cutoff)
+    succeeds == (at >= cutoff)
+      and if succeeds {
+        result == impact.assess(state, Question { credential: id, at }, cutoff, now)
+      }
+  } else {
+    fails
+  }
 
-    // Before its cutoff, a revocation would look harmless.
-    if at < cutoff {
-      fail error.with_field(error.bad_request("can't be before the cutoff"), "at")
-    }
+  // The recommended cutoff never comes too late for an incident.
+  claim if succeeds and given_cutoff is none {
+    every incident_id: Text { not result.incidents_not_covered.has(incident_id) }
+  }
 
-    http.json_of(200, impact.assess(state, Question { credential: id, at }, cutoff, now))
-  })
+  credential = error.found(state.credentials.get(id))
+  cutoff = given_cutoff else cutoffs.recommend(state, id, credential).cutoff
+  at = given_at else max(now, cutoff)
+
+  // Before its cutoff, a revocation would look harmless.
+  if at < cutoff {
+    fail error.with_field(error.bad_request("can't be before the cutoff"), "at")
+  }
+
+  impact.assess(state, Question { credential: id, at }, cutoff, now)
 }
 
 data Viewpoint is http.Query { at: Text? = none }
