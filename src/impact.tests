@@ -1,87 +1,10 @@
 // Compares the impact and the timeline with a slow model, which is written from the rules in
-// NOTES.md and calls none of the code that it checks. The worlds are small, so that times often
-// tie.
-import random
-import ./records { Accepted, Credential, Digest, Id, Model, Release, Signing, System, Timestamp }
-import ./samples { add_file, day }
+// NOTES.md and calls none of the code that it checks.
+import ./records { Id, Release, Signing }
+import ./random_records { random_state, system_ids }
+import ./samples { day }
 import ./timeline
 import ./meaning { Question }
-
-const credential_ids: List<Id> = ["old", "new"]
-const system_ids: List<Id> = ["s1", "s2"]
-const model_ids: List<Id> = ["m1", "m2", "m3"]
-
-// A file can contain those before it here, so the ids' own order is no guide.
-const file_ids: List<Id> = ["d", "f", "a", "e", "b", "c"]
-
-fn some_of(edit rng: random.Rng, ids: [Id], percent: Int) -> List<Id> {
-  ids.filter(_ => rng.below(100) < percent)
-}
-
-fn rare_day(edit rng: random.Rng) -> Moment? {
-  if rng.below(5) == 0 { day(rng.below(8)) } else { none }
-}
-
-fn random_signing(edit rng: random.Rng) -> Signing {
-  stamp = Timestamp {
-    authority: if rng.below(8) == 0 { "T2" } else { "T1" },
-    time: day(rng.below(8)),
-  }
-
-  Signing {
-    credential: credential_ids[rng.below(2)],
-    digest: if rng.below(6) == 0 { :sha1 } else { :sha256 },
-    timestamp: if rng.below(5) == 0 { none } else { stamp },
-  }
-}
-
-fn random_state(seed: u64) -> State {
-  var rng = random.new(seed), state = State {}
-  for id in credential_ids {
-    state.credentials.put(id, Credential {
-      issuer: id,
-      valid_from: day(rng.below(2)),
-      expires_at: day(6 + rng.below(6)),
-      revoked_from: rare_day(edit rng),
-    })
-  }
-
-  for id in system_ids {
-    var accepts = List<Accepted>()
-    for issuer in credential_ids {
-      for digest in [Digest.sha1, :sha256] {
-        if rng.below(8) > 0 {
-          accepts.push(Accepted { issuer, digest, signed_before: rare_day(edit rng) })
-        }
-      }
-    }
-
-    state.systems.put(id, System {
-      accepts,
-      timestamp_authorities: if rng.below(2) == 0 { ["T1"] } else { ["T1", "T2"] },
-    })
-  }
-
-  for at, id in file_ids {
-    count = if rng.below(20) == 0 { 0 } else { 1 + rng.below(3) }
-    signings = List.filled_by(count, _ => random_signing(edit rng))
-    add_file(edit state, id, signings, some_of(edit rng, file_ids[..at], 30))
-  }
-
-  for id in model_ids {
-    state.models.put(id, Model { name: id, systems: some_of(edit rng, system_ids, 80) })
-  }
-
-  for number in 0..rng.below(6) {
-    state.releases.put("r{number}", Release {
-      package: file_ids[rng.below(file_ids.size)],
-      models: some_of(edit rng, model_ids, 60),
-      systems: some_of(edit rng, system_ids, 70),
-    })
-  }
-
-  state
-}
 
 // The records at the time `at`, with "old" revoked from `cutoff`.
 type World { state: State, cutoff: Moment?, at: Moment }

@@ -1,10 +1,21 @@
 // These tests run the real server on a simulated network, disk and clock, which starts at
 // 2027-03-01.
-import json
+import json { Json }
 import tasks
+import time
 import server/access_test { Customer }
 import server/request_search
 import server/scenarios { Reply, TestClient, anonymous, as_user, kill, power_loss, start, wait }
+import ./catalog { Catalog }
+import ./coverage
+import ./cutoffs
+import ./impact
+import ./meaning { Question }
+import ./random_records { credential_ids, file_ids, random_state }
+import ./records { Credential, Evidence, Id, Ids, Incident, Signings, UnauthorizedSigning }
+import ./samples
+import ./state { State }
+import ./timeline
 
 with scenarios
 
@@ -529,6 +540,94 @@ test "a credential vouches for each release that has one of its files inside" {
     expect reply.json_at("files") == `["inkjet1.exe","inkjet2.exe","laser.sys"]`
     expect reply.json_at("releases") == `["inkjet-1","inkjet-2","laser-1"]`
     expect reply.json_at("models") == `["inkjet","laser"]`
+  })
+}
+
+fn put_new(path: Str, body: Str) { expect editor().put(path, body).status() == 201 }
+
+data FileBody is Json { signings: Signings, contains: Ids }
+
+fn send_records(state: State) {
+  for (id, record) in state.credentials.all().to_list() {
+    put_new("/credentials/{id}", json.encode(Credential { ..record, revoked_from: none }))
+    if record.revoked_from is some(cutoff) {
+      put_new("/credentials/{id}/revocation", json.object().put("cutoff", "{cutoff}").finish())
+    }
+  }
+
+  for (id, record) in state.systems.all().to_list() {
+    put_new("/systems/{id}", json.encode(record))
+  }
+
+  for id in file_ids {
+    file = state.files.get(id) else panic("no such file")
+    put_new("/files/{id}", json.encode(FileBody {
+      signings: file.signings,
+      contains: file.contains,
+    }))
+  }
+
+  for (id, record) in state.models.all().to_list() { put_new("/models/{id}", json.encode(record)) }
+  for (id, record) in state.releases.all().to_list() {
+    put_new("/releases/{id}", json.encode(record))
+  }
+}
+
+// Reports an unauthorized signing, and adds it to `state` with the time that the server gave it.
+fn report_signing(edit state: State, id: Str, signer: Id, on_day: Int) {
+  evidence =
+    Evidence.unauthorized_signing(UnauthorizedSigning { timestamp: samples.timestamp(on_day) })
+  sent_at = Clock.now().round_down(1ms)
+  body = json.object().put("credential", signer).put("evidence", evidence).finish()
+  reported_at = moment_at(editor().put("/incidents/{id}", body), "reported_at")
+  expect sent_at <= reported_at <= Clock.now()
+  state.incidents.put(id, Incident { credential: signer, evidence, note: "", reported_at })
+}
+
+fn moment_at(reply: Reply, field: Str) -> Moment {
+  time.parse(reply.text_at(field)) else panic("it isn't a time")
+}
+
+type Day = Int where 0 <= it <= 8
+
+// The proofs stop at the functions that are called here. This checks that each route gives them the
+// records and the question that were sent, and replies with their answer.
+test "each report over HTTP is the proved answer" (
+  seed: u64,
+  cutoff_day: Day,
+  signed_days: [Day; 2],
+) {
+  set_time_limit(120s)
+  with_server(() => {
+    var state = random_state(seed)
+    send_records(state)
+    for i, id in credential_ids {
+      report_signing(edit state, "against-{id}", id, signed_days[i])
+    }
+
+    for id in credential_ids {
+      record = state.credentials.get(id) else panic("no such credential")
+      path = "/credentials/{id}"
+      recommended = cutoffs.recommend(state, id, record)
+      expect reader().get("{path}/recommendation").body == json.encode(recommended)
+      expect reader().get("{path}/coverage").body
+        == json.encode(coverage.of_credential(Catalog.of(state), id))
+
+      now = Clock.now()
+      question = Question { credential: id, at: samples.day(9) - 1us }
+      cutoff = samples.day(cutoff_day) + 1us
+      expect reader().get("{path}/impact?cutoff={cutoff}&at={question.at}").body
+        == json.encode(impact.assess(state, question, cutoff, now))
+      expect reader().get("{path}/impact?at={question.at}").body
+        == json.encode(impact.assess(state, question, recommended.cutoff, now))
+      expect reader().get("{path}/timeline?at={question.at}").body
+        == json.encode(timeline.build(state, record, question))
+
+      for report in ["impact", "timeline"] {
+        at = moment_at(reader().get("{path}/{report}"), "at")
+        expect now <= at <= Clock.now()
+      }
+    }
   })
 }
 

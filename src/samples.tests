@@ -1,8 +1,8 @@
-// Small records for the tests of the rules. Days are counted from 1970.
+// Small records for the tests of the rules. Day 5 is 2027-03-01, when a test's clock starts.
 import ./records { Accepted, Credential, File, Id, Model, Release, Signing, System, Timestamp }
 import ./state { State }
 
-pub fn day(number: Int) -> Moment { Moment.from_seconds(number * 86_400) }
+pub fn day(number: Int) -> Moment { Moment.from_seconds(1_803_427_200 + number * 86_400) }
 
 pub fn credential() -> Credential {
   Credential { issuer: "Root CA", valid_from: day(10), expires_at: day(100) }
