@@ -166,6 +166,15 @@ pub State is saved_state.Stored {
     kept_incidents_are_fixed = tx.keeps_rule("an incident never changes", incidents_are_fixed)
     proved require kept_incidents_are_fixed
 
+    revocations_hold = credentials.all_changes(before.credentials, (_, was, now) => {
+      not (was?.revoked_from is some(recorded)
+        and now?.revoked_from is some(cutoff)
+        and cutoff > recorded)
+    })
+
+    kept_revocations_hold = tx.keeps_rule("a revocation never moves later", revocations_hold)
+    proved require kept_revocations_hold
+
     incidents_resolve =
       incidents.all_new_values(before.incidents, it => it.credential, id => { credentials.has(id) })
 

@@ -20,6 +20,10 @@ fn theft_of(credential: Id) -> Incident {
   }
 }
 
+fn revoke(edit state: State, id: Str, cutoff: Moment?) {
+  expect state.credentials.update(id, credential => credential.revoked_from = cutoff)
+}
+
 fn sample_state() -> State {
   var state = State {}
   for id in ["used", "stolen", "spare"] {
@@ -30,6 +34,7 @@ fn sample_state() -> State {
     })
   }
 
+  revoke(edit state, "stolen", Moment.epoch())
   state.files.put("driver", signed_file("used", [], 0))
   state.files.put("package", signed_file("used", ["driver"], 1))
   state.files.put("released", signed_file("used", [], 0))
@@ -99,6 +104,13 @@ test "an incident never changes, and keeps its credential" {
   expect not is_allowed(state => state.incidents.put("theft", theft_of("spare")))
   expect not is_allowed(state => state.incidents.put("another", theft_of("unknown")))
   expect not is_allowed(state => state.credentials.remove("stolen"))
+}
+
+test "a revocation can be recorded, moved earlier or deleted, but not moved later" {
+  expect is_allowed(state => revoke(edit state, "spare", Moment.epoch() + 1h))
+  expect is_allowed(state => revoke(edit state, "stolen", Moment.epoch() - 1us))
+  expect is_allowed(state => revoke(edit state, "stolen", none))
+  expect not is_allowed(state => revoke(edit state, "stolen", Moment.epoch() + 1us))
 }
 
 test "each table can be filled to its quota, and no further" {
