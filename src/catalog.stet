@@ -136,6 +136,7 @@ pub proof fn inner_files_come_first(catalog: Catalog, outer: Size, file_id: Text
 
   decreases outer
 
+  // It's either directly inside, or inside a file that is.
   meaning.contains_by_steps(catalog.state, catalog.files[outer].id, file_id)
   prove every inner in catalog.files[outer].inner {
     if meaning.contains(catalog.state, catalog.files[inner].id, file_id) {

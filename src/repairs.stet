@@ -217,6 +217,8 @@ proof fn marks_reach_inside(
     forecast.question,
     cutoff,
   )
+
+  // It's either directly inside, or inside a file that is.
   meaning.contains_by_steps(state, files[outer].id, files[position].id)
   prove every inner in files[outer].inner {
     if marks[outer] and meaning.contains(state, files[inner].id, files[position].id) {

@@ -76,7 +76,6 @@ pub ReleaseIndexes is store.Indexes<Text, Release> {
     // Giving this loop an index would count as a change to the saved types.
     spec var done = 0
     for id in release.systems {
-      invariant 0 <= done <= release.systems.size
       invariant every key: Text {
         @system.has(key) == ((old @system).has(key) or names(release.systems[..done], key))
       }
