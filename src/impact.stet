@@ -55,16 +55,30 @@ pub fn assess(state: State, question: Question, cutoff: Moment, now: Moment) -> 
   today = Forecast(catalog, Question { ..question, at: now })
   stranded_today = Set.of(stranded(today, none))
   broken_today = Set.of(broken(today, none))
+  needs = stranded(proposed, cutoff)
+  offers = broken(proposed, cutoff)
+
+  // Without these steps, the proof takes a long search.
+  prove every model: Text, system: Text {
+    meaning.is_stranded(state, model, system, question, cutoff) == needs.has(Need { model, system })
+  }
+
+  // The same for releases.
+  prove every release: Text, system: Text {
+    meaning.is_broken(state, release, system, question, cutoff)
+      == offers.has(Offer { release, system })
+  }
+
   Impact {
     cutoff,
     at: question.at,
     incidents_not_covered: cutoffs.incidents_not_covered(state, question.credential, cutoff),
-    stranded_models: stranded(proposed, cutoff).map(need => StrandedModel {
+    stranded_models: needs.map(need => StrandedModel {
       model: need.model,
       system: need.system,
       has_driver_today: not stranded_today.has(need),
     }),
-    broken_releases: broken(proposed, cutoff).map(offer => BrokenRelease {
+    broken_releases: offers.map(offer => BrokenRelease {
       release: offer.release,
       system: offer.system,
       installs_today: not broken_today.has(offer),
