@@ -1,8 +1,8 @@
 // Which cutoffs of one credential each file and each printer model survives, on every system.
 import json { Json }
 import ./catalog { Catalog, ListedRelease }
-import ./survival { Survival }
 import ./meaning { Question }
+import ./survival { Survival }
 
 pub type Forecast {
   pub readonly catalog: read Catalog,

@@ -1,5 +1,5 @@
-import ./samples { add_file, add_release, base_state, day, signing, system }
 import ./meaning { Question }
+import ./samples { add_file, add_release, base_state, day, signing, system }
 
 test "a model lasts as long as its best release for that system" {
   var state = base_state()

@@ -3,9 +3,9 @@ import json { Json }
 import ./catalog { Catalog }
 import ./cutoffs
 import ./forecast { Forecast, Need, Offer }
+import ./meaning { Question }
 import ./repairs { Repair }
 import ./state { State }
-import ./meaning { Question }
 
 pub data Impact is Json {
   cutoff: Moment,

@@ -1,10 +1,10 @@
 // Compares the impact and the timeline with a slow model, which is written from the rules in
 // NOTES.md and calls none of the code that it checks.
-import ./records { Id, Release, Signing }
+import ./meaning { Question }
 import ./random_records { random_state, system_ids }
+import ./records { Id, Release, Signing }
 import ./samples { day }
 import ./timeline
-import ./meaning { Question }
 
 // The records at the time `at`, with "old" revoked from `cutoff`.
 type World { state: State, cutoff: Moment?, at: Moment }

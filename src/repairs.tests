@@ -1,7 +1,7 @@
+import ./meaning { Question }
 import ./records { System }
 import ./samples { add_file, add_release, base_state, day, signing, system }
 import ./state { State }
-import ./meaning { Question }
 
 // For a cutoff of "old" on day 30.
 fn repairs_for(state: State) -> List<Repair> {

@@ -7,10 +7,10 @@ import ./catalog { Catalog }
 import ./coverage
 import ./cutoffs { Recommendation }
 import ./impact { Impact }
+import ./meaning { Question }
 import ./records { Id }
 import ./state { database, State }
 import ./timeline
-import ./meaning { Question }
 
 // These limits leave room for the largest records that the quotas allow. Each of these routes
 // writes its JSON inside `database.read`, where long work doesn't hold up other requests.

@@ -2,8 +2,8 @@
 // later one breaks, so one pass over the files answers for every cutoff at once.
 import ./acceptance
 import ./catalog { Catalog, ListedFile }
-import ./records { Signing, System }
 import ./meaning { Question, installs, is_valid }
+import ./records { Signing, System }
 
 pub type Survival = always | if_cutoff_after(Moment) | not_at_all
 

@@ -1,6 +1,6 @@
+import ./meaning { Question }
 import ./samples { add_file, base_state, day, signing }
 import ./state { State }
-import ./meaning { Question }
 
 // On day 60, with "old" as the credential in question.
 fn survival_of(state: State, id: Str) -> Survival {

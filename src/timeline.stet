@@ -3,10 +3,10 @@ import json { Json }
 import ./catalog { Catalog }
 import ./cutoffs { Recommendation }
 import ./forecast { Forecast, Need, Offer }
+import ./meaning { Question }
 import ./records { Credential }
 import ./state { State }
 import ./survival { Survival }
-import ./meaning { Question }
 
 // A cutoff loses what's in `regardless`, and in each step whose `cutoff` is at or after it. The
 // steps go from the latest to the earliest.
