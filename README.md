@@ -89,23 +89,43 @@ With the quotas for systems, files, models and releases full, an impact took abo
 
 ## What's proved, and what's tested
 
-Proved, for all records:
+Proved of the answers, for any stored records. src/meaning.stet defines the terms.
+- A system accepts a signing exactly as described under Records, including its table's issuers,
+  digests and `signed_before`.
 - A package counts as installable on a system exactly when it and all its required files, at any
-  depth, are accepted there. Nothing is accepted from outside its credential's life, or from its cutoff
-  on. Matching a row of a system's table is only tested.
+  depth, are accepted there.
 - With a credential revoked from its recommended cutoff, no system accepts any of its recorded
-  unauthorized signings, at any time after the signing was reported.
-- A model is found stranded on a system exactly when it needs a driver there and none of its releases
-  installs.
-- In the repair list, no file comes twice or after a package that contains it. The list has every
-  broken release's package and every broken file inside one, and no file that installs.
-- No route edits a recorded file or incident.
+  unauthorized signings, at any time after the signing was reported. That cutoff is the earliest of the
+  expiry, a recorded revocation and the incidents' times.
+- `incidents_not_covered` has exactly the incidents that a cutoff comes too late for. An unauthorized
+  signing that it leaves out is shut out in the same way, and it's empty for the recommended cutoff.
+- An impact has exactly the stranded models and the broken releases, each marked with whether it works
+  today. Its `cutoff` and `at` default as described, and a well-formed question is refused only if the
+  credential is missing or `at` is before the cutoff.
+- In the repair list, no file comes twice or after a package that contains it. A file is listed, with a
+  system in `fails_on`, exactly when a release needs it there and it doesn't install. `after` has exactly
+  the listed files that are directly inside it.
+- For every cutoff, the timeline shows exactly the models and releases that it loses, latest step first.
+- `coverage` has exactly the files, releases and models that the credential vouches for.
 
-The proofs about packages, models and repairs start from a catalog that's built from the records, and
-end before the reply is written. Building the catalog, writing the reply, the timeline's steps, and
-leaving out files that no release needs are only tested, against a slow model on generated records.
-`coverage` and `incidents_not_covered` are tested by examples.
+Proved of every route:
+- It needs a sign-in, except for /healthz, and it needs an editor if it writes.
+- It never leaves a record referring to a missing one, or a file inside itself.
+- It never edits a recorded file or incident, or moves a revocation later. It may delete one.
 
-Checked at run time: that the catalog has inner files first, that no record refers to a missing one, and
-the quotas. Tested: who may call each route, callers who act at once, and that acknowledged incidents
-survive crashes, power failures and a full disk.
+Where the proofs stop:
+- They take the word of Stet's store and server libraries for what those do.
+- The ones about answers run from the stored rows to the value that's written as JSON. Saving what was
+  sent, reading a question from its URL, and writing the JSON are only tested. One test sends generated
+  records over HTTP and compares each reply with the proved answer, and another compares PUTs and
+  DELETEs with a plain map.
+- They don't show that a request gets an answer, without a panic or running out of time or memory. That's
+  tested by generated requests, and with the quotas full.
+- Apart from the repair list and the timeline's steps, a list's order and its having no repeats are only
+  tested.
+
+Checked at run time: the quotas, and on every report, that each file comes after those inside it and
+that the files and credentials it reads exist. If not, the request fails.
+
+Also tested: the impact and the timeline against a slow model, which token gives which role, callers who
+act at once, and that an acknowledged record of any kind survives crashes, power failures and a full disk.
