@@ -480,6 +480,21 @@ test "an impact needs a credential, real times, and a time that isn't before the
   })
 }
 
+test "a cutoff that's misspelled, empty or in the body isn't taken for the recommended one" {
+  with_server(() => {
+    record_releases()
+    _ = editor().put("/incidents/malware", unauthorized("old", "2023-06-01"))
+    expect impact_of("cutoff=2025-01-01").json_at("incidents_not_covered") == `["malware"]`
+
+    misspelled = impact_of("cutof=2025-01-01")
+    expect misspelled.status() == 400 and misspelled.text_at("field") == "cutof"
+    empty = impact_of("cutoff=")
+    expect empty.status() == 400 and empty.text_at("field") == "cutoff"
+    in_body = reader().call("GET", "/credentials/old/impact", `{"cutoff":"2025-01-01T00:00:00Z"}`)
+    expect in_body.status() == 400
+  })
+}
+
 test "following the repair list leaves nothing broken" {
   with_server(() => {
     record_releases()
