@@ -646,6 +646,81 @@ test "each report over HTTP is the proved answer" (
   })
 }
 
+type ParamName = cutoff | at | from | limit | other(Text)
+data Param { name: ParamName, is_blank: Bool }
+type Params = List<Param> where it.size <= 3
+
+// Each value is one that a route which reads the name would accept.
+fn Param.pair(self) -> (Text, Text) {
+  (name, value) = match @name {
+    :cutoff => ("cutoff", "2024-01-01T00:00:00.000Z")
+    :at => ("at", "2031-01-01T00:00:00.000Z")
+    :from => ("from", "")
+    :limit => ("limit", "1")
+    :other(text) => ("x{text.percent_encode()}", "1")
+  }
+
+  (name, if @is_blank { "" } else { value })
+}
+
+// `names` are those that README.md gives the route, and `status` is its reply to a good request.
+data Route { method: Text, path: Text, body: Text = "", names: List<Text> = [], status: Int = 200 }
+
+fn every_route() -> List<Route> {
+  revocation = "/credentials/a/revocation"
+  var routes: List<Route> = [
+    Route { method: "GET", path: "/credentials/a/coverage" },
+    Route { method: "GET", path: "/credentials/a/recommendation" },
+    Route { method: "GET", path: "/credentials/a/impact", names: ["cutoff", "at"] },
+    Route { method: "GET", path: "/credentials/a/timeline", names: ["at"] },
+    Route {
+      method: "PUT",
+      path: revocation,
+      body: `{"cutoff":"2026-01-01T00:00:00Z"}`,
+      status: 201,
+    },
+    Route { method: "DELETE", path: revocation, status: 204 },
+  ]
+
+  for kind in Kind.all {
+    body = "\{{record_for(kind, :a, :a).fields}}"
+    routes.append([
+      Route { method: "GET", path: "/{kind.name}", names: ["from", "limit"] },
+      Route { method: "GET", path: path_of(kind, :a) },
+      Route { method: "PUT", path: path_of(kind, :b), body, status: 201 },
+      Route { method: "DELETE", path: path_of(kind, :b), status: 204 },
+    ])
+  }
+
+  routes
+}
+
+test "a route either uses all that it's asked, or refuses" (params: Params) {
+  set_time_limit(120s)
+  pairs = params.map(param => param.pair())
+  query = pairs.map(((name, value)) => "{name}={value}").join("&")
+  has_repeats = Set.of(pairs.map(pair => pair.0)).size < pairs.size
+  with_server(() => {
+    var recorded = Map<Text, Sent>()
+    for kind in Kind.all { take_action(edit recorded, :put(kind, :a, :a)) }
+
+    for route in every_route() {
+      target = "{route.path}?{query}"
+      reply = editor().call(route.method, target, route.body)
+      is_usable = not has_repeats and pairs.all(((name, value)) => {
+        route.names.has(name) and (value != "" or name == "from")
+      })
+
+      expect reply.status() == if is_usable { route.status } else { 400 }
+      for (name, value) in pairs {
+        if is_usable and name is "cutoff" | "at" { expect reply.text_at(name) == value }
+      }
+
+      if route.method == "GET" { expect editor().call("GET", target, "\{}").status() == 400 }
+    }
+  })
+}
+
 // Sends each kind of record, for the two tests below to copy and vary. They find each route by
 // themselves, including any that's added later.
 fn set_up_group(name: Str) -> Customer {
