@@ -36,6 +36,8 @@ SPEC.md is a short brief. These are the answers that the service gives until the
   timestamp counts even if no system lists that authority. Deleting it, as a false alarm, moves the
   recommendation back.
 - An impact's `at` can't be before its cutoff (400), since the revocation would look harmless.
+- A query name that its route doesn't read gets 400, and so do a blank `cutoff` or `at` and a GET with a
+  body. Skipping any of them would answer another question than the one that was asked.
 - An impact's "today" is now, with the credential left as it is, whatever `at` says.
 - The repair list covers every broken release, including old ones whose models have another driver. Delete
   a release that's no longer offered.

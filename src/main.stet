@@ -16,6 +16,7 @@ import ./models
 import ./releases
 import ./reports
 import ./state { database }
+import ./strict
 import ./systems
 
 fn add_routes(edit router: http.Router<Text>) {
@@ -58,6 +59,7 @@ fn main() {
         http.coded_errors,
         add_routes,
         store: database.upkeep(),
+        order: strict.NothingIgnored {},
       )
     })
   }

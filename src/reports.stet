@@ -39,7 +39,9 @@ fn show_recommendation(_: SignedIn<Text>, request: Request, id: Id) -> Recommend
   )
 }
 
-data Proposal is http.Query { cutoff: Text? = none, at: Text? = none }
+// A blank time is refused, and not taken for one that's left out.
+data Proposal { cutoff: Text? = none, at: Text? = none }
+Proposal is http.Query { null_is_none = false }
 
 fn show_impact(_: SignedIn<Text>, request: Request, id: Id, proposal: Proposal) -> Response {
   now = Clock.now()
@@ -87,7 +89,8 @@ fn impact_of(
   impact.assess(state, Question { credential: id, at }, cutoff, now)
 }
 
-data Viewpoint is http.Query { at: Text? = none }
+data Viewpoint { at: Text? = none }
+Viewpoint is http.Query { null_is_none = false }
 
 fn show_timeline(_: SignedIn<Text>, request: Request, id: Id, viewpoint: Viewpoint) -> Response {
   at = read_time("at", viewpoint.at) else Clock.now()
