@@ -78,6 +78,14 @@ test "a credential has to be valid before it expires" {
   })
 }
 
+test "an expiry that falls in the year 10000 in UTC is refused" {
+  with_server(() => {
+    endless = credential.replace("2030-01-01T00:00:00Z", "9999-12-31T23:59:59.9999999-08:00")
+    reply = editor().put("/credentials/old", endless)
+    expect reply.status() == 400 and reply.text_at("field") == "expires_at"
+  })
+}
+
 test "credentials are shown, listed in pages and deleted" {
   with_server(() => {
     for id in ["c", "a", "b"] { _ = editor().put("/credentials/{id}", credential) }
