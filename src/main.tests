@@ -654,6 +654,78 @@ test "each report over HTTP is the proved answer" (
   })
 }
 
+const first_time = "0000-01-01T00:00:00.000Z"
+const last_time = "9999-12-31T23:59:59.999999Z"
+
+// A place where a body has a time, which $ stands for. `shown_as` is the reply's field.
+data TimeField { path: Text, body: Text, shown_as: Text }
+
+fn every_time_field() -> List<TimeField> {
+  stamp = `"timestamp":{"authority":"a","time":"$"}`
+  [
+    TimeField {
+      path: "/credentials/b",
+      body: `{"issuer":"a","valid_from":"$","expires_at":"` + last_time + `"}`,
+      shown_as: "valid_from",
+    },
+    TimeField {
+      path: "/credentials/b",
+      body: `{"issuer":"a","valid_from":"` + first_time + `","expires_at":"$"}`,
+      shown_as: "expires_at",
+    },
+    TimeField {
+      path: "/credentials/a/revocation",
+      body: `{"cutoff":"$"}`,
+      shown_as: "revoked_from",
+    },
+    TimeField {
+      path: "/systems/b",
+      body: `{"accepts":[{"issuer":"a","digest":"md5","signed_before":"$"}],"timestamp_authorities":[]}`,
+      shown_as: "accepts.0.signed_before",
+    },
+    TimeField {
+      path: "/files/b",
+      body: `{"signings":[{"credential":"a","digest":"md5",` + stamp + "}]}",
+      shown_as: "signings.0.timestamp.time",
+    },
+    TimeField {
+      path: "/incidents/b",
+      body: `{"credential":"a","evidence":{"kind":"unauthorized_signing",` + stamp + "}}",
+      shown_as: "evidence.timestamp.time",
+    },
+    TimeField {
+      path: "/incidents/b",
+      body: `{"credential":"a","evidence":{"kind":"suspected_theft","since":"$"}}`,
+      shown_as: "evidence.since",
+    },
+  ]
+}
+
+test "a record takes just the times that a question does, and shows them as RFC 3339" (
+  drawn: Moment,
+) {
+  set_time_limit(120s)
+  [first, last] = [first_time, last_time].filter_map(text => time.parse(text)) else panic("a typo")
+  with_server(() => {
+    _ = editor().put("/credentials/a", credential)
+    for moment in [drawn, first - 1us, first, last, last + 1us] {
+      text = "{moment}"
+      can_ask = reader().get("/credentials/a/impact?cutoff={text.percent_encode()}").status() == 200
+      expect can_ask == (first <= moment <= last)
+      for field in every_time_field() {
+        reply = editor().put(field.path, field.body.replace("$", text))
+        has_no_life = field.body.contains(text)  // It would expire just as it became valid.
+        if can_ask and not has_no_life {
+          expect reply.status() == 201 and moment_at(reply, field.shown_as) == moment
+          expect editor().delete(field.path).status() == 204
+        } else {
+          expect reply.status() == 400 and editor().delete(field.path).status() == 404
+        }
+      }
+    }
+  })
+}
+
 type ParamName = cutoff | at | from | limit | other(Text)
 data Param { name: ParamName, is_blank: Bool }
 type Params = List<Param> where it.size <= 3
