@@ -42,6 +42,7 @@ SPEC.md is a short brief. These are the answers that the service gives until the
 - The repair list covers every broken release, including old ones whose models have another driver. Delete
   a release that's no longer offered.
 - A model that has no release for one of its systems is reported as stranded there, with nothing to sign.
+- A time has to be in the years 0 to 9999 in UTC (400). It's kept to the microsecond.
 - Ids, issuers and authorities are compared exactly, including their case.
 - An id has up to 100 letters, digits, dots, underscores and hyphens, and a path with any other gets 404.
   A name has up to 200 bytes, and a note 2,000. A file has up to 8 signings, a system 50 rows and 50

@@ -29,6 +29,8 @@ data SentCredential is Json { issuer: Label, valid_from: Moment, expires_at: Mom
 
 // Correcting a credential keeps its revocation, which only the routes below can change.
 fn put(editor: Staff<Text>, request: Request, id: Id, sent: SentCredential) -> Response {
+  replies.check_time("valid_from", sent.valid_from)
+  replies.check_time("expires_at", sent.expires_at)
   database.write(request, editor, (state, _) => {
     previous = state.credentials.get(id)
     credential = Credential {
@@ -55,6 +57,7 @@ fn delete(editor: Staff<Text>, request: Request, id: Id) -> Response {
 data Revocation is Json { cutoff: Moment }
 
 fn put_revocation(editor: Staff<Text>, request: Request, id: Id, sent: Revocation) -> Response {
+  replies.check_time("cutoff", sent.cutoff)
   database.write(request, editor, (state, _) => {
     var credential = error.found(state.credentials.get(id))
     if credential.revoked_from is some(recorded) and sent.cutoff > recorded {

@@ -27,6 +27,10 @@ data SentFile is Json { signings: Signings, contains: Ids = [] }
 // Signing a file again changes its bytes, and the packages that have shipped still hold the old
 // ones. So a file's record never changes, and the new bytes get a new id.
 fn put(editor: Staff<Text>, request: Request, id: Id, sent: SentFile) -> Response {
+  for at, signing in sent.signings {
+    replies.check_time("signings[{at}].timestamp.time", signing.timestamp?.time)
+  }
+
   database.write(request, editor, (state, _) => {
     file = resolve(state, sent)
     if state.files.get(id) is some(recorded) {

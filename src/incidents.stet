@@ -27,6 +27,12 @@ data SentIncident is Json { credential: Id, evidence: Evidence, note: Note = "" 
 // An incident never changes, so two people who choose the same id can't erase each other's
 // evidence.
 fn put(editor: Staff<Text>, request: Request, id: Id, sent: SentIncident) -> Response {
+  match sent.evidence {
+    :unauthorized_signing(known) =>
+      replies.check_time("evidence.timestamp.time", known.timestamp?.time)
+    :suspected_theft(theft) => replies.check_time("evidence.since", theft.since)
+  }
+
   database.write(request, editor, (state, tx) => {
     if not state.credentials.has(sent.credential) { fail replies.not_recorded("credential") }
     incident = Incident {

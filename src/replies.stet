@@ -2,6 +2,7 @@
 import error
 import format { Flat }
 import json { Json }
+import time
 import server/http { Response }
 import server/store
 import ./records { Id }
@@ -31,6 +32,13 @@ pub fn check_recorded<T: Copy + Owned, By: store.Indexes<Text, T>>(
   rows: store.Table<Text, T, store.InMemory, By>,
 ) {
   if ids.find_where(id => not rows.has(id)) is some(at) { fail not_recorded("{field}[{at}]") }
+}
+
+// JSON takes years that RFC 3339 lacks. This fails if the body has such a time in `field`.
+pub fn check_time(field: Str, sent: Moment?) {
+  if sent is some(moment) and time.parse("{moment}") is none {
+    fail error.with_field(error.bad_request("must be in the years 0 to 9999 in UTC"), field)
+  }
 }
 
 pub fn unchangeable() -> error.Error {

@@ -23,6 +23,10 @@ fn show(_: SignedIn<Text>, request: Request, id: Id) -> Entry<System> {
 }
 
 fn put(editor: Staff<Text>, request: Request, id: Id, system: System) -> Response {
+  for at, row in system.accepts {
+    replies.check_time("accepts[{at}].signed_before", row.signed_before)
+  }
+
   database.write(request, editor, (state, _) => {
     is_new = not state.systems.has(id)
     state.systems.put(id, system)
