@@ -11,7 +11,13 @@ SPEC.md is a short brief. These are the answers that the service gives until the
    broken into, take it out of the systems' tables.
 4. **Should an answer include what is already broken for another reason?** It does, and marks it.
    Otherwise the list for signing again could be followed to its end and still leave a model stranded.
+   The mark only says whether it works today. So what breaks before `at` for another reason, such as
+   another credential's expiry, looks like this cutoff's doing. A second mark could tell them apart.
 5. **Who may use the service?** One driver group, whose editors and readers all see every record.
+6. **Should the timeline reach into the future by default?** It stops at now, and needs a later `at`
+   for a later cutoff. So if its `recommended` cutoff is a future expiry, it doesn't show what that
+   loses. `at` could default to that cutoff, as an impact's does, but then the files that have no
+   timestamp would count as lost `regardless`, which hides what revoking today would cost.
 
 ## Rules that must always hold
 1. A package counts as installable on a system only when it and all its required files, however
@@ -32,6 +38,7 @@ SPEC.md is a short brief. These are the answers that the service gives until the
   one that was recorded by mistake. It's a record of what the issuer did, so it's accepted even if it's
   later than the recommended cutoff.
 - A proposed cutoff never lifts an earlier recorded revocation.
+- A cutoff that's after an incident's time is called unsafe, even if the credential had expired by then.
 - An incident counts from its evidence's time or from when it was recorded, whichever is earlier. Its
   timestamp counts even if no system lists that authority. Deleting it, as a false alarm, moves the
   recommendation back.
@@ -42,6 +49,7 @@ SPEC.md is a short brief. These are the answers that the service gives until the
 - The repair list covers every broken release, including old ones whose models have another driver. Delete
   a release that's no longer offered.
 - A model that has no release for one of its systems is reported as stranded there, with nothing to sign.
+- A list's `from` has to be a page's `next`. Anything else, even an id, gets the first page.
 - A time has to be in the years 0 to 9999 in UTC (400). It's kept to the microsecond.
 - Ids, issuers and authorities are compared exactly, including their case.
 - An id has up to 100 letters, digits, dots, underscores and hyphens, and a path with any other gets 404.

@@ -75,14 +75,14 @@ cutoff, and a row of its table matches. It accepts a file if it accepts any of t
 ## Questions
 
 None of these changes anything. `cutoff`, and `at`, the time of installing, may be a time or a date,
-which means its start in UTC.
+which means its start in UTC. In a URL, write a time's `+` as `%2B`.
 
 | `GET /credentials/ID/…` | Answer |
 |-|-|
 | `coverage` | The files that it has signed, and the releases and models that have them inside |
 | `recommendation` | The latest safe `cutoff`, and its `basis`: `expiry`, `revocation` or an `incident` |
 | `impact?cutoff=…&at=…` | As above. `cutoff` defaults to the recommended one, and `at` to now or the cutoff, whichever is later. A cutoff is unsafe if it has `incidents_not_covered` |
-| `timeline?at=…` | Every cutoff up to `at`, which defaults to now. A cutoff loses what's in `regardless`, and in each of the `steps` at or after it |
+| `timeline?at=…` | Every cutoff up to `at`, which defaults to now. A cutoff loses what's in `regardless`, and in each of the `steps` at or after it. For a cutoff after `at`, even the `recommended` one, ask again with a later `at` |
 
 With the quotas for systems, files, models and releases full, an impact took about 2.5 s and the server
 0.8 GB. With every id and table at its longest too, it took 70 s and 4.5 GB.
@@ -105,20 +105,23 @@ Proved of the answers, for any stored records. src/meaning.stet defines the term
 - In the repair list, no file comes twice or after a package that contains it. A file is listed, with a
   system in `fails_on`, exactly when a release needs it there and it doesn't install. `after` has exactly
   the listed files that are directly inside it.
-- For every cutoff, the timeline shows exactly the models and releases that it loses, latest step first.
+- For every cutoff, the timeline shows exactly the models and releases that are lost at the time `at`,
+  latest step first. A cutoff after `at` may lose more once it takes effect.
 - `coverage` has exactly the files, releases and models that the credential vouches for.
 
 Proved of every route:
 - It needs a sign-in, except for /healthz, and it needs an editor if it writes.
 - It never leaves a record referring to a missing one, or a file inside itself.
-- It never edits a recorded file or incident, or moves a revocation later. It may delete one.
+- It never edits a recorded file or incident, or moves a revocation later. It may delete any of them.
+  That only a DELETE does so, and that a credential's PUT keeps its revocation, are only tested.
 
 Where the proofs stop:
 - They take the word of Stet's store and server libraries for what those do.
 - The ones about answers run from the stored rows to the value that's written as JSON. Saving what was
   sent, reading a question from its URL, and writing the JSON are only tested. One test sends generated
   records over HTTP and compares each reply with the proved answer, and another compares PUTs and
-  DELETEs with a plain map.
+  DELETEs with a plain map. Two more check that a route refuses a query that it wouldn't read, and a
+  time that it couldn't write as RFC 3339.
 - They don't show that a request gets an answer, without a panic or running out of time or memory. That's
   tested by generated requests, and with the quotas full.
 - Apart from the repair list and the timeline's steps, a list's order and its having no repeats are only
