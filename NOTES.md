@@ -1,23 +1,14 @@
 # Notes
 
 ## Open questions
-SPEC.md is a short brief. These are the answers that the service gives until the owner says otherwise.
+These are the answers that the service gives until the owner says otherwise.
 
-1. **Does a signing made exactly at the cutoff survive?** No. Only one with a trusted time strictly
-   before the cutoff does. Expiry works the same way.
-2. **Does every operating system honor a revocation?** The service assumes so. No cutoff can protect
-   a machine that never checks.
-3. **Can a timestamp be backdated?** The service assumes not. If a timestamp authority is itself
-   broken into, take it out of the systems' tables.
-4. **Should an answer include what is already broken for another reason?** It does, and marks it.
-   Otherwise the list for signing again could be followed to its end and still leave a model stranded.
-   The mark only says whether it works today. So what breaks before `at` for another reason, such as
-   another credential's expiry, looks like this cutoff's doing. A second mark could tell them apart.
-5. **Who may use the service?** One driver group, whose editors and readers all see every record.
-6. **Should the timeline reach into the future by default?** It stops at now, and needs a later `at`
-   for a later cutoff. So if its `recommended` cutoff is a future expiry, it doesn't show what that
-   loses. `at` could default to that cutoff, as an impact's does, but then the files that have no
-   timestamp would count as lost `regardless`, which hides what revoking today would cost.
+1. **Is any file that's recorded under a copy's id that copy?** Yes, if a step needs the copy and doesn't
+   list the file. An earlier step may have been signed at another time, or recorded by hand, so there's
+   nothing exact to compare it with. With a suffix that's already in use, a package can so get a file
+   that has nothing to do with it.
+2. **How is a file or a release with a 100-character id reissued?** By hand, with PUTs. A plan may list it,
+   but no suffix fits, so its step gets 400. Each reissue makes an id longer.
 
 ## Rules that must always hold
 1. A package counts as installable on a system only when it and all its required files, however
@@ -28,8 +19,19 @@ SPEC.md is a short brief. These are the answers that the service gives until the
 5. The repair list misses nothing that a broken release needs, and has nothing that works as it is.
 6. A record that the service has acknowledged isn't lost, and nothing that it refers to can vanish.
 7. Only the group can read the records, and only its editors can change them.
+8. Once every step of a rescue plan is recorded in order, with the plan's signing and an unused suffix,
+   the same impact strands exactly the pairs in `unrescued`.
+9. A plan never signs with a credential that has an incident or a revocation.
+10. A step is recorded whole or not at all, even in a crash, and never changes an existing record.
 
 ## Other rules
+- A signing made exactly at a cutoff or an expiry doesn't survive it.
+- Every operating system is taken to honor a revocation, and no timestamp to be backdated. If a timestamp
+  authority is itself broken into, take it out of the systems' tables.
+- An answer includes what's broken for another reason than the cutoff. An impact only marks whether it
+  works today, so what another credential's expiry breaks before `at` looks like this cutoff's doing.
+- The timeline stops at now unless it's given a later `at`, even if its `recommended` cutoff is later.
+- There's one driver group, whose editors and readers all see every record.
 - A file or an incident never changes. The same PUT again gets 200, and a different one 409. Other
   records are replaced by a PUT.
 - A record can refer only to those that exist (422, with the `field`), and can't be deleted while another
@@ -43,12 +45,23 @@ SPEC.md is a short brief. These are the answers that the service gives until the
   timestamp counts even if no system lists that authority. Deleting it, as a false alarm, moves the
   recommendation back.
 - An impact's `at` can't be before its cutoff (400), since the revocation would look harmless.
-- A query name that its route doesn't read gets 400, and so do a blank `cutoff` or `at` and a GET with a
+- A query name that its route doesn't read gets 400, and so do a blank time in a query and a GET with a
   body. Skipping any of them would answer another question than the one that was asked.
 - An impact's "today" is now, with the credential left as it is, whatever `at` says.
 - The repair list covers every broken release, including old ones whose models have another driver. Delete
   a release that's no longer offered.
 - A model that has no release for one of its systems is reported as stranded there, with nothing to sign.
+- A plan rescues each stranded pair of model and system with the newest release that's offered for it, if
+  that system would accept the new signing. It signs just the files in those releases that don't install
+  on their steps' systems.
+- A plan's `signed_at` may be after its `at`. A revocation makes `with` unsafe even if it's in the future.
+- A step has no `files` if earlier steps sign all that it needs. It still has to be recorded.
+- A plan only orders a file before the packages that are rebuilt with its copy. A package in an earlier
+  step may keep the original, inside a file that isn't signed again.
+- A step is recorded as it's sent, whether or not it came from a plan, will install or has a safe credential.
+- A step's refusals come in the order 400, 404, 422, 409. It gets 201 if it adds any record at all.
+- A copy's `contains` keeps the original's order. If the original has both a file in `after` and that file's
+  copy, the new package has the copy once.
 - A list's `from` has to be a page's `next`. Anything else, even an id, gets the first page.
 - A time has to be in the years 0 to 9999 in UTC (400). It's kept to the microsecond.
 - Ids, issuers and authorities are compared exactly, including their case.
