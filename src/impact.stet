@@ -87,7 +87,7 @@ pub fn assess(state: State, question: Question, cutoff: Moment, now: Moment) -> 
   }
 }
 
-fn stranded(forecast: Forecast, cutoff: Moment?) -> List<Need> {
+pub fn stranded(forecast: Forecast, cutoff: Moment?) -> List<Need> {
   // A model is stranded on a system exactly when it needs a driver there and none installs.
   claim every need: Need {
     result.has(need)

@@ -38,7 +38,12 @@ fn both(a: Survival, b: Survival) -> Survival {
   if a.is_safer_than(b) { b } else { a }
 }
 
-fn of_signing(catalog: Catalog, system: System, signing: Signing, question: Question) -> Survival {
+pub fn of_signing(
+  catalog: Catalog,
+  system: System,
+  signing: Signing,
+  question: Question,
+) -> Survival {
   claim every cutoff: Moment? {
     result.under(cutoff) == is_valid(catalog.state, system, signing, question, cutoff)
   }

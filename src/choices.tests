@@ -1,0 +1,73 @@
+import ./meaning { Question }
+import ./records { Id, Model, System, Timestamp }
+import ./samples { add_file, add_release, base_state, day, signing, system }
+import ./state { State }
+
+// Describes each choice, for a cutoff of "old" on day 30.
+fn choices_for(state: State, new_signing: Signing = signing("new", 50)) -> List<Text> {
+  catalog = Catalog.of(state)
+  forecast = Forecast(catalog, Question { credential: "old", at: day(60) })
+  for_stranded(forecast, day(30), new_signing).map(((need, choice)) => match choice {
+    :rescued_by(at) =>
+      "{need.model} {need.system}: {catalog.files[catalog.releases[at].package].id}"
+    :unrescued(reason) => "{need.model} {need.system}: {reason.name}"
+  })
+}
+
+// Records a package, and releases it for the laser.
+fn add_package(
+  edit state: State,
+  id: Id,
+  take signings: List<Signing>,
+  take contains: List<Id> = [],
+) {
+  add_file(edit state, id, signings, contains)
+  add_release(edit state, id, "laser")
+}
+
+test "the newest release has the latest of its package's own timestamps, from any authority" {
+  var state = base_state()
+  add_package(edit state, "unstamped", [signing("old", none)])
+  add_package(edit state, "m", [signing("old", -30_000)])
+  expect choices_for(state) == ["laser win: m"]
+
+  add_file(edit state, "late.sys", [signing("old", 59)])
+  add_package(edit state, "z", [signing("old", 40)], ["late.sys"])
+  add_package(edit state, "k", [signing("old", 35), signing("old", 45), signing("old", none)])
+  expect choices_for(state) == ["laser win: k"]
+
+  unlisted = Timestamp { authority: "Nobody", time: day(46) }
+  add_package(edit state, "a", [Signing { ..signing("old", none), timestamp: unlisted }])
+  expect choices_for(state) == ["laser win: a"]
+}
+
+test "a tie goes to the id that sorts last" {
+  var state = base_state()
+  stamped = each(none, some(40))
+  for id in ["v10", "v9", "V99"] { add_package(edit state, id, [signing("old", stamped)]) }
+  expect choices_for(state) == ["laser win: v9"]
+}
+
+test "a pair with no release says so, even if its system wouldn't accept the signing" {
+  var state = base_state()
+  state.systems.put("closed", System { ..system(), accepts: [] })
+  for id in ["laser", "inkjet"] {
+    state.models.put(id, Model { name: id, systems: ["win", "closed"] })
+  }
+
+  add_package(edit state, "a", [signing("old", 40)])
+  add_release(edit state, "a", "laser", "closed")
+  expect choices_for(state) == [
+    "inkjet closed: no_release",
+    "inkjet win: no_release",
+    "laser closed: not_accepted",
+    "laser win: a",
+  ]
+}
+
+test "the cutoff applies to a new signing by the same credential" {
+  var state = base_state()
+  add_package(edit state, "a", [signing("old", 40)])
+  expect choices_for(state, signing("old", 29)) == ["laser win: a"]
+  expect choices_for(state, signing("old", 30)) == ["laser win: not_accepted"]
+}
