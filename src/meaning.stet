@@ -33,6 +33,11 @@ pub spec fn contains(state: State, outer_id: Text, file_id: Text) -> Bool {
   any depth: Depth { contains_within(state, outer_id, file_id, depth.levels) }
 }
 
+// Whether the file is the package, or is inside it.
+pub spec fn is_within(state: State, file_id: Text, package_id: Text) -> Bool {
+  file_id == package_id or contains(state, package_id, file_id)
+}
+
 // ## What installs
 
 // `cutoff` is none if the credential in question is left as it is.

@@ -89,7 +89,7 @@ pub fn list(forecast: Forecast, cutoff: Moment) -> List<Repair> {
 }
 
 // Returns the ids of the `planned` files that are directly inside the one at `position`.
-fn planned_inside(catalog: Catalog, position: Size, planned: Set<Size>) -> List<Text> {
+pub fn planned_inside(catalog: Catalog, position: Size, planned: Set<Size>) -> List<Text> {
   require position < catalog.files.size
   claim every file_id: Text {
     result.has(file_id)
@@ -180,19 +180,45 @@ fn mark_broken(forecast: Forecast, system_id: Text, cutoff: Moment) -> List<Bool
   claim result.size == forecast.catalog.files.size
   claim every at in 0..result.size { result[at] == needs_repair(forecast, at, system_id, cutoff) }
 
-  catalog = forecast.catalog
-  survivals = forecast.files_on(system_id)
-  packages = catalog.releases.filter_map(release => {
+  packages = forecast.catalog.releases.filter_map(release => {
     if release.systems.has(system_id) { release.package } else { none }
   })
 
+  mark_broken_in(forecast, packages, system_id, cutoff)
+}
+
+// Whether the file at `position` is the one at `package`, or is inside it.
+pub spec fn is_within(catalog: Catalog, position: Int, package: Int) -> Bool {
+  file = catalog.files.get(position) else return false
+  outer = catalog.files.get(package) else return false
+  meaning.is_within(catalog.state, file.id, outer.id)
+}
+
+// Marks each file that is, or is inside, one of the packages, and wouldn't install on this system.
+pub fn mark_broken_in(
+  forecast: Forecast,
+  packages: [Size],
+  system_id: Text,
+  cutoff: Moment,
+) -> List<Bool> {
+  require forecast.catalog.systems.has(system_id)
+  require every package in packages { package < forecast.catalog.files.size }
+  claim result.size == forecast.catalog.files.size
+  claim every at in 0..result.size {
+    result[at]
+      == (not forecast.installs(system_id, at, cutoff)
+        and any package in packages { is_within(forecast.catalog, at, package) })
+  }
+
+  catalog = forecast.catalog
+  survivals = forecast.files_on(system_id)
   var marks = List.filled(catalog.files.size, false)
   mark(edit marks, packages, survivals, cutoff)
   for position in reverse 0..catalog.files.size {
     invariant every at in 0..marks.size { not (marks[at] and survivals[at].under(cutoff)) }
     invariant every at in 0..marks.size {
       if marks[at] {
-        meaning.is_released(catalog.state, catalog.files[at].id, system_id)
+        any package in packages { is_within(catalog, at, package) }
       }
     }
 
@@ -206,7 +232,7 @@ fn mark_broken(forecast: Forecast, system_id: Text, cutoff: Moment) -> List<Bool
     }
 
     if marks[position] {
-      proof meaning.inner_files_are_released(catalog.state, catalog.files[position].id, system_id)
+      proof meaning.inner_files_are_within(catalog.state, catalog.files[position].id)
       mark(edit marks, catalog.files[position].inner, survivals, cutoff)
     }
   }

@@ -126,9 +126,11 @@ pub proof fn installs_inside(
   }
 }
 
-pub proof fn inner_files_are_released(state: State, outer_id: Text, system_id: Text) {
-  claim if is_released(state, outer_id, system_id) {
-    every file_id in inner_files(state, outer_id) { is_released(state, file_id, system_id) }
+pub proof fn inner_files_are_within(state: State, outer_id: Text) {
+  claim every package: Text {
+    if is_within(state, outer_id, package) {
+      every file_id in inner_files(state, outer_id) { is_within(state, file_id, package) }
+    }
   }
 
   prove every file_id in inner_files(state, outer_id) { contains(state, outer_id, file_id) } by {
