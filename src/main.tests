@@ -568,6 +568,175 @@ test "a credential vouches for each release that has one of its files inside" {
 
 fn put_new(path: Str, body: Str) { expect editor().put(path, body).status() == 201 }
 
+// "old" was stolen in 2024. Only win11 accepts "new", and both systems accept "legacy".
+fn record_theft() {
+  for (id, issuer, year) in [("old", "CA", 2020), ("legacy", "CA", 2025), ("new", "New CA", 2025)] {
+    life = json.object()
+      .put("valid_from", "{year}-01-01T00:00:00Z")
+      .put("expires_at", "2090-01-01T00:00:00Z")
+    put_new("/credentials/{id}", life.put("issuer", issuer).finish())
+  }
+
+  win7 = system_table.replace("Root CA", "CA")
+  put_new("/systems/win7", win7)
+  put_new("/systems/win11", win7.replace("}]", `},{"issuer":"New CA","digest":"sha256"}]`))
+  put_new(
+    "/incidents/theft",
+    `{"credential":"old","evidence":{"kind":"suspected_theft","since":"2024-01-01T00:00:00Z"}}`,
+  )
+
+  _ = put_file("font.dll", "old", "2023-01-01")
+  _ = put_file("core.dll", "old", "2024-02-01")
+  _ = put_file("b.sys", "old", "2024-04-01")
+  _ = put_file("a1.exe", "old", "2024-03-01", ["core.dll"])
+  _ = put_file("a2.exe", "old", "2024-06-01", ["core.dll", "font.dll"])
+  _ = put_file("b1.exe", "old", "2024-04-01", ["b.sys", "core.dll"])
+  _ = put_file("c0.exe", "old", "2023-06-01")
+  _ = put_file("c1.exe", "old", "2024-05-01")
+
+  _ = put_model("a", ["win7", "win11"])
+  for id in ["b", "bx", "c", "d"] { _ = put_model(id, ["win11"]) }
+  _ = put_release("a-1", "a1.exe", ["a"], ["win7", "win11"])
+  _ = put_release("a-2", "a2.exe", ["a"], ["win11"])
+  _ = put_release("b-1", "b1.exe", ["b", "bx"], ["win11"])
+  _ = put_release("c-0", "c0.exe", ["c"], ["win11"])
+  expect put_release("c-1", "c1.exe", ["c"], ["win11"]).status() == 201
+}
+
+const rescue_query =
+  "with=new&digest=sha256&authority=Clock%20Co&signed_at=2026-01-01&at=2027-01-01"
+
+fn plan_for(query: Str) -> Reply { reader().get("/credentials/old/rescue?{query}") }
+
+const step_b =
+  `{"release":"b-1","rescues":[{"model":"b","system":"win11"},{"model":"bx","system":"win11"}],`
+    + `"systems":["win11"],"files":[{"file":"b.sys","after":[]},{"file":"core.dll","after":[]},`
+    + `{"file":"b1.exe","after":["b.sys","core.dll"]}]}`
+
+const step_a = `{"release":"a-2","rescues":[{"model":"a","system":"win11"}],`
+  + `"systems":["win11"],"files":[{"file":"a2.exe","after":["core.dll"]}]}`
+
+const left_stranded = `[{"model":"a","system":"win7","reason":"not_accepted"},{"model":"d","system":"win11","reason":"no_release"}]`
+
+test "a rescue signs just what gives each stranded model a driver" {
+  with_server(() => {
+    record_theft()
+    expect plan_for(rescue_query).body
+      == `{"cutoff":"2024-01-01T00:00:00.000Z","at":"2027-01-01T00:00:00.000Z","incidents_not_covered":[],`
+        + `"steps":[`
+        + step_b
+        + ","
+        + step_a
+        + `],"unrescued":`
+        + left_stranded
+        + "}"
+
+    late = plan_for("{rescue_query}&cutoff=2024-01-02")
+    expect late.json_at("incidents_not_covered") == `["theft"]`
+  })
+}
+
+test "a replacement that more systems accept rescues more" {
+  with_server(() => {
+    record_theft()
+    reply = plan_for(rescue_query.replace("new", "legacy"))
+    older = `{"release":"a-1","rescues":[{"model":"a","system":"win7"}],`
+      + `"systems":["win7"],"files":[{"file":"a1.exe","after":["core.dll"]}]}`
+    expect reply.json_at("steps") == "[{step_b},{older},{step_a}]"
+    expect reply.json_at("unrescued") == `[{"model":"d","system":"win11","reason":"no_release"}]`
+  })
+}
+
+test "a signing from before the replacement is valid rescues nothing" {
+  with_server(() => {
+    record_theft()
+    reply = plan_for(rescue_query.replace("2026-01-01", "2024-12-31"))
+    expect reply.json_at("steps") == "[]" and reply.int_at("unrescued.size") == 5
+    for at, expected in [
+      "a win11 not_accepted",
+      "a win7 not_accepted",
+      "b win11 not_accepted",
+      "bx win11 not_accepted",
+      "d win11 no_release",
+    ] {
+      fields = ["model", "system", "reason"].map(field => reply.text_at("unrescued.{at}.{field}"))
+      expect fields.join(" ") == expected
+    }
+  })
+}
+
+test "the new signing is made now, unless a time is given" {
+  with_server(() => {
+    record_theft()
+    _ = editor().put(
+      "/credentials/new",
+      credential.replace("Root", "New").replace("2020-01-01", "2027-03-02"),
+    )
+    query = rescue_query.replace("&signed_at=2026-01-01", "")
+    expect plan_for(query).int_at("steps.size") == 0
+    wait(24h)
+    expect plan_for(query).int_at("steps.size") == 2
+  })
+}
+
+test "a replacement has to be recorded, with no incident and no revocation" {
+  with_server(() => {
+    expect plan_for(rescue_query).status() == 404
+    record_theft()
+    stolen = plan_for(rescue_query.replace("new", "old"))
+    expect stolen.status() == 409 and stolen.text_at("error") == "unsafe_replacement"
+    unknown = plan_for(rescue_query.replace("new", "nobody"))
+    expect unknown.status() == 422 and unknown.text_at("field") == "with"
+
+    _ = revoke("new", "2089-01-01")
+    expect plan_for(rescue_query).text_at("error") == "unsafe_replacement"
+    _ = editor().put("/incidents/other", unauthorized("legacy", none))
+    expect plan_for(rescue_query.replace("new", "legacy")).text_at("error") == "unsafe_replacement"
+  })
+}
+
+test "a rescue refuses a parameter that's missing, blank, malformed or unknown" {
+  with_server(() => {
+    record_theft()
+    for (good, bad, field) in [
+      ("with=new&", "", "with"),
+      ("with=new", "with=", "with"),
+      ("with=new", "with=a%20b", "with"),
+      ("digest=sha256&", "", "digest"),
+      ("sha256", "SHA-2", "digest"),
+      ("authority=Clock%20Co&", "", "authority"),
+      ("Clock%20Co", "%20", "authority"),
+      ("2026-01-01", "", "signed_at"),
+      ("2026-01-01", "2026-02-30", "signed_at"),
+      ("signed_at", "signed", "signed"),
+      ("with=new", "with=new&cutoff=", "cutoff"),
+      ("2027-01-01", "2023-12-31", "at"),
+    ] {
+      reply = plan_for(rescue_query.replace(good, bad))
+      expect reply.status() == 400 and reply.text_at("field") == field
+    }
+  })
+}
+
+test "a credential can rescue its own files, by a signing from before its cutoff" {
+  with_server(() => {
+    record_theft()
+    _ = put_file("e.exe", "legacy", none)
+    _ = put_model("e", ["win11"])
+    _ = put_release("e-1", "e.exe", ["e"], ["win11"])
+    path = "/credentials/legacy/rescue?with=legacy&digest=sha256&authority=Clock%20Co&signed_at=2026-01-01"
+    expiry = reader().get(path)
+    for field in ["cutoff", "at"] { expect expiry.text_at(field) == "2090-01-01T00:00:00.000Z" }
+    expect expiry.int_at("steps.size") == 1 and expiry.text_at("steps.0.release") == "e-1"
+    expect expiry.json_at("steps.0.files") == `[{"file":"e.exe","after":[]}]`
+
+    too_late = reader().get("{path}&cutoff=2026-01-01&at=2027-01-01")
+    expect too_late.json_at("steps") == "[]"
+    expect too_late.json_at("unrescued.1")
+      == `{"model":"e","system":"win11","reason":"not_accepted"}`
+  })
+}
+
 data FileBody is Json { signings: Signings, contains: Ids }
 
 fn send_records(state: State) {

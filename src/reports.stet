@@ -8,7 +8,8 @@ import ./coverage
 import ./cutoffs { Recommendation }
 import ./impact { Impact }
 import ./meaning { Question }
-import ./records { Id }
+import ./records { Digest, Id, Label, Signing, Timestamp }
+import ./rescue { Plan }
 import ./state { database, State }
 import ./timeline
 
@@ -21,6 +22,7 @@ pub fn add_routes(edit router: http.Router<Text>) {
   router.with(whole_catalog, group => {
     group.read("GET /credentials/:id/coverage", show_coverage)
     group.read("GET /credentials/:id/impact", show_impact)
+    group.read("GET /credentials/:id/rescue", show_rescue)
     group.read("GET /credentials/:id/timeline", show_timeline)
   })
 }
@@ -53,7 +55,6 @@ fn show_impact(_: SignedIn<Text>, request: Request, id: Id, proposal: Proposal) 
   )
 }
 
-// Fills in the times that weren't given.
 fn impact_of(
   state: State,
   id: Id,
@@ -77,6 +78,18 @@ fn impact_of(
     every incident_id: Text { not result.incidents_not_covered.has(incident_id) }
   }
 
+  (cutoff, at) = fill_in_times(state, id, given_cutoff, given_at, now)
+  impact.assess(state, Question { credential: id, at }, cutoff, now)
+}
+
+// Returns the cutoff, and the time of installing.
+fn fill_in_times(
+  state: State,
+  id: Id,
+  given_cutoff: Moment?,
+  given_at: Moment?,
+  now: Moment,
+) -> (Moment, Moment) {
   credential = error.found(state.credentials.get(id))
   cutoff = given_cutoff else cutoffs.recommend(state, id, credential).cutoff
   at = given_at else max(now, cutoff)
@@ -86,7 +99,50 @@ fn impact_of(
     fail error.with_field(error.bad_request("can't be before the cutoff"), "at")
   }
 
-  impact.assess(state, Question { credential: id, at }, cutoff, now)
+  (cutoff, at)
+}
+
+data RescueProposal {
+  replacement: Id,
+  digest: Digest,
+  authority: Label,
+  signed_at: Text? = none,
+  cutoff: Text? = none,
+  at: Text? = none,
+}
+
+RescueProposal is http.Query {
+  null_is_none = false
+  replacement as "with"
+}
+
+fn show_rescue(_: SignedIn<Text>, request: Request, id: Id, proposal: RescueProposal) -> Response {
+  now = Clock.now()
+  given_cutoff = read_time("cutoff", proposal.cutoff)
+  given_at = read_time("at", proposal.at)
+  signed_at = read_time("signed_at", proposal.signed_at) else now
+  signing = Signing {
+    credential: proposal.replacement,
+    digest: proposal.digest,
+    timestamp: Timestamp { authority: proposal.authority, time: signed_at },
+  }
+
+  database.read(
+    request,
+    state => http.json_of(200, rescue_of(state, id, given_cutoff, given_at, now, signing)),
+  )
+}
+
+fn rescue_of(
+  state: State,
+  id: Id,
+  given_cutoff: Moment?,
+  given_at: Moment?,
+  now: Moment,
+  signing: Signing,
+) -> Plan {
+  (cutoff, at) = fill_in_times(state, id, given_cutoff, given_at, now)
+  rescue.plan(state, Question { credential: id, at }, cutoff, signing)
 }
 
 data Viewpoint { at: Text? = none }
