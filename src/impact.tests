@@ -1,8 +1,12 @@
-// Compares the impact and the timeline with a slow model, which is written from the rules in
-// NOTES.md and calls none of the code that it checks.
+// Compares the impact, the timeline and the rescue with a slow model, which is written from the
+// rules in NOTES.md and README.md, and calls none of the code that it checks.
+import error
+import random
 import ./meaning { Question }
-import ./random_records { random_state, system_ids }
-import ./records { Id, Release, Signing }
+import ./random_records { random_signing, random_state, system_ids }
+import ./records { File, Id, Release, Signing }
+import ./rescue { Step, Unrescued }
+import ./signing_order { PlannedFile }
 import ./samples { day }
 import ./timeline
 
@@ -134,5 +138,99 @@ test "the timeline agrees with the model at each cutoff" (seed: u64) {
         .flat_map(it => it.broken_releases)
         .sorted_by(offer => "{offer.system} {offer.release}")
       == world.broken()
+  }
+}
+
+fn World.file(self, id: Str) -> File { @state.files.get(id) else panic("no such file") }
+
+fn World.package(self, release_id: Str) -> Text {
+  (@state.releases.get(release_id) else panic("no such release")).package
+}
+
+fn World.newest_for(self, need: Need) -> Text? {
+  var ranked = List<(Moment, Text)>()
+  for (id, release) in @releases_on(Id(need.system)) {
+    if not release.models.has(Id(need.model)) { continue }
+    ranked.push((day(-999), id))
+    for signing in @file(release.package).signings {
+      if signing.timestamp is some(stamp) { ranked.push((stamp.time, id)) }
+    }
+  }
+
+  ranked.max()?.1
+}
+
+// The file, and the `signed` ones that it reaches through `signed` ones alone.
+fn World.reached(self, id: Text, signed: [Text]) -> List<Text> {
+  var found: List<Text> = [id]
+  for inner in @file(id).contains {
+    if signed.has(inner) { found.append(@reached(inner, signed)) }
+  }
+
+  found
+}
+
+// Each step's files are in order of id, since the ticket leaves part of their order open.
+fn World.rescue(self, signing: Signing) -> (List<Step>, List<Unrescued>) {
+  var rescued = List<(Text, Need)>(), unrescued = List<Unrescued>()
+  for need in @stranded().sorted_by(need => "{need.model} {need.system}") {
+    Need { model, system } = need
+    match @newest_for(need) {
+      none => unrescued.push(Unrescued { model, system, reason: :no_release })
+      some(id) if @accepts(system, signing) => rescued.push((id, need))
+      some(_) => unrescued.push(Unrescued { model, system, reason: :not_accepted })
+    }
+  }
+
+  var steps = rescued.group_by(pair => pair.0).map((release, pairs) => Step {
+    release,
+    rescues: pairs.map(pair => pair.1),
+    systems: Set.of(pairs.map(pair => pair.1.system)).keys().sorted(),
+    files: [],
+  })
+
+  steps.sort_by(step => "{9 - step.rescues.size} {step.release}")
+  signed = @state.files.all().keys().filter(id => steps.any(step => {
+    @whole(@package(step.release)).has(id) and step.systems.any(system => not @installs(system, id))
+  }))
+
+  for id in signed {
+    first = steps.find_where(step => @reached(@package(step.release), signed).has(id))
+      else panic("no step reaches it")
+    inner: List<Text> = @file(id).contains
+    steps[first].files.push(PlannedFile {
+      file: id,
+      after: inner.filter(other => signed.has(other)),
+    })
+  }
+
+  (steps, unrescued)
+}
+
+test "the rescue for each cutoff agrees with the model" (seed: u64) {
+  set_time_limit(120s)
+  state = random_state(seed)
+  var rng = random.new(~seed)
+  for cutoff in 0..=8 {
+    signing = random_signing(edit rng)
+    question = Question { credential: "old", at: day(8) }
+    if state.credentials.get(signing.credential)?.revoked_from is not none {
+      expect rescue.plan(state, question, day(cutoff), signing) fails error.Error {
+        status: 409,
+        ..,
+      }
+
+      continue
+    }
+
+    var plan = rescue.plan(state, question, day(cutoff), signing)
+    files = plan.steps.flat_map(step => step.files)
+    for at, planned in files {
+      expect planned.after.all(id => files[..at].any(earlier => earlier.file == id))
+    }
+
+    for edit step in plan.steps { step.files.sort_by(planned => planned.file[..]) }
+    world = World { state: copy state, cutoff: day(cutoff), at: day(8) }
+    expect (plan.steps, plan.unrescued) == world.rescue(signing)
   }
 }

@@ -12,7 +12,10 @@ import ./cutoffs
 import ./impact
 import ./meaning { Question }
 import ./random_records { credential_ids, file_ids, random_state }
-import ./records { Credential, Evidence, Id, Ids, Incident, Signings, UnauthorizedSigning }
+import ./records {
+  Credential, Evidence, Id, Ids, Incident, Signing, Signings, Timestamp, UnauthorizedSigning,
+}
+import ./rescue
 import ./samples
 import ./state { State }
 import ./timeline
@@ -792,6 +795,8 @@ test "each report over HTTP is the proved answer" (
   set_time_limit(120s)
   with_server(() => {
     var state = random_state(seed)
+    spare = Credential { issuer: "new", valid_from: samples.day(1), expires_at: samples.day(8) }
+    state.credentials.put("spare", spare)
     send_records(state)
     for i, id in credential_ids {
       report_signing(edit state, "against-{id}", id, signed_days[i])
@@ -815,7 +820,19 @@ test "each report over HTTP is the proved answer" (
       expect reader().get("{path}/timeline?at={question.at}").body
         == json.encode(timeline.build(state, record, question))
 
-      for report in ["impact", "timeline"] {
+      signing = Signing {
+        credential: "spare",
+        digest: :sha256,
+        timestamp: Timestamp { authority: "T1", time: samples.day(signed_days[0]) },
+      }
+
+      plan = "rescue?with=spare&digest=sha256&authority=T1&signed_at={samples.day(signed_days[0])}"
+      expect reader().get("{path}/{plan}&cutoff={cutoff}&at={question.at}").body
+        == json.encode(rescue.plan(state, question, cutoff, signing))
+      expect reader().get("{path}/{plan}&at={question.at}").body
+        == json.encode(rescue.plan(state, question, recommended.cutoff, signing))
+
+      for report in ["impact", "timeline", plan] {
         at = moment_at(reader().get("{path}/{report}"), "at")
         expect now <= at <= Clock.now()
       }
@@ -895,7 +912,7 @@ test "a record takes just the times that a question does, and shows them as RFC 
   })
 }
 
-type ParamName = cutoff | at | from | limit | other(Text)
+type ParamName = cutoff | at | signed_at | from | limit | other(Text)
 data Param { name: ParamName, is_blank: Bool }
 type Params = List<Param> where it.size <= 3
 
@@ -904,6 +921,7 @@ fn Param.pair(self) -> (Text, Text) {
   (name, value) = match @name {
     :cutoff => ("cutoff", "2024-01-01T00:00:00.000Z")
     :at => ("at", "2031-01-01T00:00:00.000Z")
+    :signed_at => ("signed_at", "2023-01-01")
     :from => ("from", "")
     :limit => ("limit", "1")
     :other(text) => ("x{text.percent_encode()}", "1")
@@ -921,6 +939,11 @@ fn every_route() -> List<Route> {
     Route { method: "GET", path: "/credentials/a/coverage" },
     Route { method: "GET", path: "/credentials/a/recommendation" },
     Route { method: "GET", path: "/credentials/a/impact", names: ["cutoff", "at"] },
+    Route {
+      method: "GET",
+      path: "/credentials/a/rescue?with=spare&digest=md5&authority=a",
+      names: ["cutoff", "at", "signed_at"],
+    },
     Route { method: "GET", path: "/credentials/a/timeline", names: ["at"] },
     Route {
       method: "PUT",
@@ -952,9 +975,10 @@ test "a route either uses all that it's asked, or refuses" (params: Params) {
   with_server(() => {
     var recorded = Map<Text, Sent>()
     for kind in Kind.all { take_action(edit recorded, :put(kind, :a, :a)) }
+    put_new("/credentials/spare", credential)
 
     for route in every_route() {
-      target = "{route.path}?{query}"
+      target = "{route.path}{if route.path.has('?') { "&" } else { "?" }}{query}"
       reply = editor().call(route.method, target, route.body)
       is_usable = not has_repeats and pairs.all(((name, value)) => {
         route.names.has(name) and (value != "" or name == "from")

@@ -19,7 +19,7 @@ fn rare_day(edit rng: random.Rng) -> Moment? {
   if rng.below(5) == 0 { day(rng.below(8)) } else { none }
 }
 
-fn random_signing(edit rng: random.Rng) -> Signing {
+pub fn random_signing(edit rng: random.Rng) -> Signing {
   stamp = Timestamp {
     authority: if rng.below(8) == 0 { "T2" } else { "T1" },
     time: day(rng.below(8)),
