@@ -22,7 +22,7 @@ fn show(_: SignedIn<Text>, request: Request, id: Id) -> Entry<File> {
   database.read(request, state => replies.entry(id, error.found(state.files.get(id))))
 }
 
-data SentFile is Json { signings: Signings, contains: Ids = [] }
+pub data SentFile is Json { signings: Signings, contains: Ids = [] }
 
 // Signing a file again changes its bytes, and the packages that have shipped still hold the old
 // ones. So a file's record never changes, and the new bytes get a new id.
@@ -45,7 +45,7 @@ fn put(editor: Staff<Text>, request: Request, id: Id, sent: SentFile) -> Respons
 
 // Fails unless all that the file refers to has been recorded, so no file can come to contain
 // itself.
-fn resolve(state: State, sent: SentFile) -> File {
+pub fn resolve(state: State, sent: SentFile) -> File {
   claim succeeds
     == ((every signing in sent.signings { state.credentials.row(signing.credential) is not none })
       and every inner_id in sent.contains { state.files.row(inner_id) is not none })

@@ -740,6 +740,127 @@ test "a credential can rescue its own files, by a signing from before its cutoff
   })
 }
 
+const files_a = `[{"file":"a2.exe","after":["core.dll"]}]`
+const files_b = `[{"file":"b.sys","after":[]},{"file":"core.dll","after":[]},{"file":"b1.exe","after":["b.sys","core.dll"]}]`
+
+// A step for win11, which "new" signed on 2026-01-01.
+fn step_body(suffix: Str, signed_files: Str) -> Text {
+  signing = `{"credential":"new","digest":"sha256","timestamp":` + timestamp_on("2026-01-01") + "}"
+  `{"suffix":"`
+    + suffix
+    + `","signing":`
+    + signing
+    + `,"systems":["win11"],"files":`
+    + signed_files
+    + "}"
+}
+
+fn send_step(release: Str, body: Str) -> Reply {
+  editor().post("/releases/{release}/reissue", body)
+}
+
+fn files_and_releases() -> Text { reader().get("/files").body + reader().get("/releases").body }
+
+test "recording a plan's steps leaves just its unrescued models stranded" {
+  with_server(() => {
+    record_theft()
+    body = step_body("-r1", files_b)
+    first = send_step("b-1", body)
+    expect first.status() == 201
+    expect first.body
+      == `{"id":"b-1-r1","package":"b1.exe-r1","models":["b","bx"],"systems":["win11"]}`
+    again = send_step("b-1", body)
+    expect again.status() == 200 and again.body == first.body
+    expect send_step("b-1", body.replace("2026-01-01", "2026-01-02")).status() == 409
+    expect send_step("a-2", step_body("-r1", files_a)).status() == 201
+
+    kill()
+    start([])
+    expect reader().get("/files/a2.exe-r1").body
+      == `{"id":"a2.exe-r1","signings":[{"credential":"new","digest":"sha256","timestamp":`
+        + `{"authority":"Clock Co","time":"2026-01-01T00:00:00.000Z"}}],"contains":["core.dll-r1","font.dll"],"level":1}`
+    expect reader().get("/releases/a-2").text_at("package") == "a2.exe"
+    expect impact_of("at=2027-01-01").json_at("stranded_models")
+      == `[{"model":"d","system":"win11","has_driver_today":false},{"model":"a","system":"win7","has_driver_today":true}]`
+    left = plan_for(rescue_query)
+    expect left.json_at("steps") == "[]" and left.json_at("unrescued") == left_stranded
+  })
+}
+
+test "a step that's refused records nothing" {
+  with_server(() => {
+    record_theft()
+    put_new("/files/b1.exe-r2", `{"signings":[]}`)
+    _ = put_release("b-1-r3", "b1.exe", ["b", "bx"], ["win11"])
+    before = files_and_releases()
+
+    too_early = step_body("-r1", files_a)
+    expect send_step("a-2", too_early).status() == 422
+    expect reader().post("/releases/a-2/reissue", too_early).status() == 403
+    expect send_step("a-9", too_early).status() == 404
+
+    taken_file = send_step("b-1", step_body("-r2", files_b))
+    expect taken_file.status() == 409 and taken_file.text_at("field") == "files[2].file"
+    expect send_step("b-1", step_body("-r3", files_b)).status() == 409
+    expect files_and_releases() == before
+  })
+}
+
+test "a step that doesn't fit its release is told which field is wrong" {
+  with_server(() => {
+    record_theft()
+    put_new("/files/b.sys-r1", `{"signings":[]}`)  // Each of these refusals comes before its 409.
+    core = `{"file":"core.dll","after":[]}`
+    package = `{"file":"b1.exe","after":["b.sys","core.dll"]}`
+    for (good, bad, status, field) in [
+      (`"new"`, `"nobody"`, 422, "signing.credential"),
+      (`"win11"`, `"win11","win7"`, 422, "systems[1]"),
+      (`"win11"`, `"win12"`, 422, "systems[0]"),
+      (core, core.replace("core", "font"), 422, "files[1].file"),
+      (core, core.replace("core", "unknown"), 422, "files[1].file"),
+      (core, core.replace("[]", `["b.sys"]`), 422, "files[1].after[0]"),
+      ("{core},{package}", "{package},{core}", 422, "files[1].after[1]"),
+      (",{package}", "", 422, "files"),
+      ("-r1", "", 400, "suffix"),
+      ("-r1", "/r1", 400, "suffix"),
+      ("-r1", "x".repeat(93), 400, "suffix"),
+      (core, "{core},{core}", 400, "files"),
+      ("2026-01-01T00:00:00Z", "9999-12-31T23:00:00-08:00", 400, "signing.timestamp.time"),
+    ] {
+      reply = send_step("b-1", step_body("-r1", files_b).replace(good, bad))
+      expect reply.status() == status and reply.text_at("field") == field
+    }
+
+    expect send_step("b-1", step_body("x".repeat(92), files_b)).status() == 201
+    expect send_step("x".repeat(98), step_body("-r1", files_b)).status() == 400
+  })
+}
+
+test "a step is taken even if it won't install, and is new if any of its records is" {
+  with_server(() => {
+    record_theft()
+    shallow = step_body("-r1", `[{"file":"b1.exe","after":[]}]`).replace(`"new"`, `"old"`)
+    expect send_step("b-1", shallow).status() == 201
+    expect reader().get("/files/b1.exe-r1").json_at("contains") == `["b.sys","core.dll"]`
+    expect send_step("b-1", shallow.replace("}]", `},{"file":"b.sys","after":[]}]`)).status() == 201
+
+    expect editor().delete("/releases/b-1-r1").status() == 204
+    expect send_step("b-1", step_body("-r1", "[]")).status() == 201
+    expect send_step("b-1", shallow).status() == 200
+  })
+}
+
+test "a package that has both a file and its copy gets that copy once" {
+  with_server(() => {
+    record_theft()
+    _ = send_step("b-1", step_body("-r1", files_b))
+    _ = put_file("a2.cab", "old", none, ["core.dll", "font.dll", "core.dll-r1"])
+    _ = put_release("a-3", "a2.cab", ["a"], ["win11"])
+    expect send_step("a-3", step_body("-r1", files_a.replace("exe", "cab"))).status() == 201
+    expect reader().get("/files/a2.cab-r1").json_at("contains") == `["core.dll-r1","font.dll"]`
+  })
+}
+
 data FileBody is Json { signings: Signings, contains: Ids }
 
 fn send_records(state: State) {
@@ -952,6 +1073,12 @@ fn every_route() -> List<Route> {
       status: 201,
     },
     Route { method: "DELETE", path: revocation, status: 204 },
+    Route {
+      method: "POST",
+      path: "/releases/a/reissue",
+      body: `{"suffix":"2","signing":{"credential":"a","digest":"md5"},"systems":[],"files":[{"file":"a","after":[]}]}`,
+      status: 201,
+    },
   ]
 
   for kind in Kind.all {
@@ -1025,6 +1152,14 @@ fn set_up_group(name: Str) -> Customer {
   theft = json.object().put("kind", "suspected_theft").put("since", "2023-01-01T00:00:00Z")
   report = json.object().put("credential", name).put("note", name).object("evidence", theft)
   expect editor().put("/incidents/{name}-theft", report.finish()).status() == 201
+
+  _ = put_release("{name}-cab", "{name}.cab", [name], [name, "{name}-spare"])
+  signed = `[{"file":"$.sys","after":[]},{"file":"$.exe","after":["$.sys"]},{"file":"$.cab","after":["$.sys","$.exe"]}]`
+  for digest in ["sha1", "sha256", "sha384", "sha512"] {
+    step = step_body("-{digest}", signed).replace(`"sha256"`, json.quote(digest))
+    own = step.replace("new", "$").replace(`"win11"`, `"$","$-spare"`).replace("$", name)
+    expect send_step("{name}-cab", own).status() == 201
+  }
 
   Customer { people: [editor(), reader()], refused: [(reader(), "POST PUT PATCH DELETE /*")] }
 }

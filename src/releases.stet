@@ -3,6 +3,7 @@ import error
 import server/http { Request, Response, SignedIn, Staff }
 import server/verbs { Verbs }
 import ./records { Id, Release }
+import ./reissue { SentStep }
 import ./replies { Entry, Page, Paging }
 import ./state { database }
 
@@ -12,6 +13,7 @@ pub fn add_routes(edit router: http.Router<Text>) {
   router.read("GET /releases/:id", show)
   router.write("PUT /releases/:id", put)
   router.write("DELETE /releases/:id", delete)
+  router.write("POST /releases/:id/reissue", record_step)
 }
 
 fn list(_: SignedIn<Text>, request: Request, paging: Paging) -> Page<Release> {
@@ -38,5 +40,13 @@ fn delete(editor: Staff<Text>, request: Request, id: Id) -> Response {
     _ = error.found(state.releases.get(id))
     state.releases.remove(id)
     http.empty(204)
+  })
+}
+
+fn record_step(editor: Staff<Text>, request: Request, id: Id, step: SentStep) -> Response {
+  replies.check_time("signing.timestamp.time", step.signing.timestamp?.time)
+  database.write(request, editor, (state, _) => {
+    reissued = reissue.record(edit state, id, step)
+    replies.saved(reissued.id, reissued.release, reissued.is_new)
   })
 }

@@ -15,7 +15,7 @@ pub fn entry<T: Copy + Owned>(id: Str, take record: T) -> Entry<T> {
   Entry { id, record: Flat(record) }
 }
 
-// The reply to a PUT, which is 201 if it added the record.
+// The reply to a write, which is 201 if it added a record.
 pub fn saved<T: Json + Copy + Owned>(id: Str, record: T, is_new: Bool) -> Response {
   http.json_of(if is_new { 201 } else { 200 }, entry(id, record))
 }

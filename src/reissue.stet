@@ -1,0 +1,130 @@
+// Records a step of a rescue, as copies of the files that were signed again and a new release.
+import error
+import json { Json }
+import ./files { SentFile }
+import ./records { File, Id, Ids, Release, Signing }
+import ./replies
+import ./state { State }
+
+// The copy of `file` contains the copies of the files in `after`.
+pub data SignedFile { file: Id, after: Ids }
+
+pub type SignedFiles = List<SignedFile>
+  where Set.of(it.map(signed => signed.file)).size == it.size, "can't have a file twice"
+
+pub data SentStep is Json { suffix: Id, signing: Signing, systems: Ids, files: SignedFiles }
+
+// `is_new` is false if the release and all the copies were already recorded.
+pub data Reissued { id: Text, release: Release, is_new: Bool }
+
+// This can fail after it has added some records, so call it in a change, which then saves nothing.
+pub fn record(edit state: State, release_id: Id, step: SentStep) -> Reissued {
+  id = copy_id(release_id, step.suffix)
+  for signed in step.files { _ = copy_id(signed.file, step.suffix) }
+  original = error.found(state.releases.get(release_id))
+  check_step(state, original, step)
+
+  var is_new = false
+  for at, signed in step.files {
+    file = files.resolve(state, copy_of(state, signed, step))
+    file_id = copy_id(signed.file, step.suffix)
+    if state.files.get(file_id) is some(recorded) {
+      if recorded != file { fail error.with_field(id_is_taken(), "files[{at}].file") }
+    } else {
+      state.files.insert(file_id, file)
+      is_new = true
+    }
+  }
+
+  package = copy_id(original.package, step.suffix)
+  release = Release { package, models: original.models, systems: step.systems }
+  if state.releases.get(id) is some(recorded) {
+    if recorded != release { fail id_is_taken() }
+  } else {
+    state.releases.insert(id, release)
+    is_new = true
+  }
+
+  Reissued { id, release, is_new }
+}
+
+fn copy_id(id: Str, suffix: Str) -> Id {
+  error.check_field("suffix", Id.of("{id}{suffix}"), "makes an id longer than 100 characters")
+}
+
+fn id_is_taken() -> error.Error {
+  error.conflict("A different record has the new id. Use another suffix.", code: "unchangeable")
+}
+
+fn copy_of(state: State, signed: SignedFile, step: SentStep) -> SentFile {
+  after = Set.of(signed.after)
+  inner = inner_files(state, signed.file).map(id => {
+    if after.has(id) { copy_id(id, step.suffix) } else { id }
+  })
+
+  // The original may already have a copy beside the file that it replaces.
+  SentFile { signings: [step.signing], contains: Set.of(inner).keys() }
+}
+
+// Fails with 422 unless the step fits the release, and has every copy by the time that it's needed.
+fn check_step(state: State, release: Release, step: SentStep) {
+  if not state.credentials.has(step.signing.credential) {
+    fail replies.not_recorded("signing.credential")
+  }
+
+  if step.systems.find_where(id => not release.systems.has(id)) is some(at) {
+    fail misfit("systems[{at}]", "The release isn't offered on it.")
+  }
+
+  within = files_within(state, release.package)
+  var copied = Set<Text>()
+  for at, signed in step.files {
+    if not within.has(signed.file) {
+      fail misfit("files[{at}].file", "It's neither the release's package nor inside it.")
+    }
+
+    inner = Set.of(inner_files(state, signed.file))
+    for i, id in signed.after {
+      if not inner.has(id) {
+        fail misfit("files[{at}].after[{i}]", "It isn't directly inside its file.")
+      }
+
+      if not copied.has(id) and not state.files.has("{id}{step.suffix}") {
+        fail no_copy("files[{at}].after[{i}]")
+      }
+    }
+
+    copied.add(signed.file)
+  }
+
+  if not copied.has(release.package) and not state.files.has("{release.package}{step.suffix}") {
+    fail no_copy("files")
+  }
+}
+
+fn misfit(field: Str, why: error.Sentence) -> error.Error {
+  error.with_field(error.new(422, why, code: "not_in_release"), field)
+}
+
+fn no_copy(field: Str) -> error.Error {
+  why: error.Sentence = "It needs a copy that's neither recorded nor earlier in the files."
+  error.with_field(error.new(422, why, code: "not_recorded"), field)
+}
+
+// Returns the package and all that's inside it, at any depth.
+fn files_within(state: State, package: Id) -> Set<Id> {
+  var found = Set.of([package]), unopened: List<Id> = [package]
+  while unopened.pop() is some(outer) {
+    for id in inner_files(state, outer) {
+      if found.has(id) { continue }
+      found.add(id)
+      unopened.push(id)
+    }
+  }
+
+  found
+}
+
+fn inner_files(state: State, id: Str) -> Ids {
+  (state.files.get(id) else panic("State.rules keeps each file that's in use")).contains
+}
