@@ -861,6 +861,53 @@ test "a package that has both a file and its copy gets that copy once" {
   })
 }
 
+const records_of_b = [
+  "/files/b.sys-r1", "/files/core.dll-r1", "/files/b1.exe-r1", "/releases/b-1-r1",
+]
+
+// This runs many times, each with another fault.
+test "whatever fails, a step is recorded whole or not at all" {
+  set_time_limit(120s)
+  with_server(() => {
+    record_theft()
+    body = step_body("-r1", files_b)
+    reply = simulate(() => send_step("b-1", body))
+    found = records_of_b.count(path => reader().get(path).status() == 200)
+    expect found == 4 or (found == 0 and reply.end is not :status(201))
+    expect send_step("b-1", body).status() == if found == 0 { 201 } else { 200 }
+  })
+}
+
+test "when editors record a step at once, one signing gets all of its copies" {
+  with_server(() => {
+    record_theft()
+    days = ["2026-01-01", "2026-01-01", "2026-01-02"]
+    statuses = simulate(only: [], () => tasks.map_index(3, i => {
+      body = step_body("-r1", files_b).replace("2026-01-01", days[i])
+      signed_in(if i == 0 { "ann" } else { "bo" }).post("/releases/b-1/reissue", body).status()
+    }))
+
+    expect statuses == [201, 200, 409] or statuses == [200, 201, 409] or statuses == [409, 409, 201]
+    winner = days[statuses.find(201) else panic("nobody won")]
+    for path in records_of_b[..3] {
+      expect reader().get(path).text_at("signings.0.timestamp.time").starts_with(winner)
+    }
+  })
+}
+
+test "when a copy is deleted just as a step needs it, only one of the two happens" {
+  with_server(() => {
+    record_theft()
+    _ = put_file("core.dll-r1", "new", "2025-06-01")
+    statuses = simulate(only: [], () => tasks.map_index(2, i => {
+      if i == 0 { return signed_in("bo").delete("/files/core.dll-r1").status() }
+      send_step("a-2", step_body("-r1", files_a)).status()
+    }))
+
+    expect statuses == [204, 422] or statuses == [409, 201]
+  })
+}
+
 data FileBody is Json { signings: Signings, contains: Ids }
 
 fn send_records(state: State) {

@@ -1,0 +1,49 @@
+import random
+import ./forecast { Need }
+import ./impact
+import ./meaning { Question }
+import ./random_records { random_signing, random_state }
+import ./rescue { Step }
+import ./samples { day }
+
+fn as_sent(step: Step, signing: Signing) -> SentStep {
+  SentStep {
+    suffix: "-r1",
+    signing,
+    systems: step.systems.map(id => Id(id)),
+    files: step.files.map(planned => SignedFile {
+      file: planned.file,
+      after: planned.after.map(id => Id(id)),
+    }),
+  }
+}
+
+test "once a plan is recorded, just its unrescued pairs are stranded, and no record has changed" (
+  seed: u64,
+) {
+  set_time_limit(120s)
+  before = random_state(seed)
+  question = Question { credential: "old", at: day(8) }
+  var rng = random.new(~seed)
+  for cutoff in 0..=8 {
+    signing = random_signing(edit rng)
+    if before.credentials.get(signing.credential)?.revoked_from is not none { continue }
+    plan = rescue.plan(before, question, day(cutoff), signing)
+
+    var state = copy before
+    for is_first_time in [true, false] {
+      for step in plan.steps {
+        expect record(edit state, step.release, as_sent(step, signing)).is_new == is_first_time
+      }
+    }
+
+    stranded = impact.assess(state, question, day(cutoff), day(5)).stranded_models
+    expect Set.of(stranded.map(row => Need { model: row.model, system: row.system }))
+      == Set.of(plan.unrescued.map(row => Need { model: row.model, system: row.system }))
+
+    expect before.files.all().to_list().all(((id, file)) => state.files.get(id) == file)
+    expect before.releases.all().to_list().all(((id, release)) => state.releases.get(id) == release)
+    expect state.files.size() == before.files.size() + plan.steps.sum(step => step.files.size)
+    expect state.releases.size() == before.releases.size() + plan.steps.size
+  }
+}
