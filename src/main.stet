@@ -49,7 +49,9 @@ fn main() {
 
   // Check the settings first, since opening the data may upgrade it, and that can't be undone.
   http_config.validate(host)
-  with saved_state.Store = database.open() {
+
+  // The largest step of a rescue that the quotas allow writes more than the usual 64 MiB.
+  with saved_state.Store = database.open(saved_state.Options { max_change_bytes: 128 << 20 }) {
     cores.each(config.core_count(port), _ => {
       http.serve(
         host,

@@ -7,13 +7,17 @@ import ./reissue { SentStep }
 import ./replies { Entry, Page, Paging }
 import ./state { database }
 
+// Copies count toward the quotas, so a step has at most 50,000 files and 500,000 ids in `after`.
+// These limits leave room for that.
+const whole_step = http.Options { max_body: 64 << 20, time_limit: 300s, cpu: 60s, memory: 4 << 30 }
+
 // allow(mass-assignment): an editor sets every field of a release.
 pub fn add_routes(edit router: http.Router<Text>) {
   router.read("GET /releases", list)
   router.read("GET /releases/:id", show)
   router.write("PUT /releases/:id", put)
   router.write("DELETE /releases/:id", delete)
-  router.write("POST /releases/:id/reissue", record_step)
+  router.with(whole_step, group => group.write("POST /releases/:id/reissue", record_step))
 }
 
 fn list(_: SignedIn<Text>, request: Request, paging: Paging) -> Page<Release> {

@@ -2,6 +2,7 @@
 """Fills the built server to its quotas, and checks each report against what the records imply.
 
 Every release is offered on all 50 systems and breaks, so the reports are as long as they can be.
+A second server then records the largest step of a rescue that the quotas allow.
 With --worst, the ids and each system's table are as long as they can be too.
 """
 import http.client, json, os, subprocess, sys, threading, time
@@ -37,7 +38,7 @@ def put_all(table, kind, numbers, record):
 def report(path):
     started = time.monotonic()
     text = call("GET", f"/credentials/{name('c', 0)}/{path}")
-    print(f"{path}: {time.monotonic() - started:.1f} s, {len(text) >> 20} MiB", flush=True)
+    print(f"{path[:24]}: {time.monotonic() - started:.1f} s, {len(text) >> 20} MiB", flush=True)
     return json.loads(text)
 
 
@@ -52,7 +53,8 @@ def signings(number):
     return [signing] * (8 if IS_WORST else 1)
 
 
-def fill():
+def fill_tables():
+    """Records two credentials and all the systems, and returns the systems' ids."""
     rows = range(0 if IS_WORST else 47, 50)
     table = {
         "accepts": [{"issuer": issuer(row), "digest": "sha256"} for row in rows],
@@ -60,9 +62,14 @@ def fill():
     }
     life = {"valid_from": "2020-01-01T00:00:00Z", "expires_at": "2100-01-01T00:00:00Z"}
     systems = [name("s", n) for n in range(SYSTEMS)]
-    put_all("credentials", "c", [0], lambda _: {"issuer": issuer(49), **life})
+    put_all("credentials", "c", [0, 1], lambda _: {"issuer": issuer(49), **life})
     put_all("systems", "s", range(SYSTEMS), lambda _: table)
     call("PUT", "/systems/one-too-many", table, 409)
+    return systems
+
+
+def fill():
+    systems = fill_tables()
     put_all("models", "m", range(MODELS), lambda _: {"name": "Printer", "systems": systems})
     put_all("files", "f", range(LEAVES), lambda n: {"signings": signings(n)})
 
@@ -99,13 +106,76 @@ def check_reports():
     assert sum(len(step["loses"]["stranded_models"]) for step in steps) == MODELS * SYSTEMS
 
 
-environment = {**os.environ, "EDITOR_TOKENS": f"ann:{TOKEN}"}
-with open("server.log", "w") as log:
-    server = subprocess.Popen(os.environ["PROGRAM"], env=environment, stdout=subprocess.PIPE, stderr=log)
-try:
-    assert server.stdout.readline(), "the server didn't start"
+def plan_rescue():
+    return report(f"rescue?cutoff=2020-01-01&with={name('c', 1)}&digest=sha256&authority={issuer(49)}")
+
+
+def record_step(step, status):
+    signing = {**signings(0)[0], "credential": name("c", 1)}
+    body = {"suffix": "2", "signing": signing, "systems": step["systems"], "files": step["files"]}
+    started = time.monotonic()
+    text = call("POST", f"/releases/{step['release']}/reissue", body, status)
+    print(f"reissue of {len(step['files'])} files: {status}, {time.monotonic() - started:.1f} s", flush=True)
+    return text
+
+
+def check_full_quotas():
     fill()
     check_reports()
-finally:
-    server.terminate()
-    server.wait()
+
+    plan = plan_rescue()
+    assert plan["unrescued"] == []
+    assert sum(len(step["rescues"]) for step in plan["steps"]) == MODELS * SYSTEMS
+    signed = set()
+    for step in plan["steps"]:
+        for file in step["files"]:
+            assert file["file"] not in signed and signed.issuperset(file["after"])
+            signed.add(file["file"])
+    assert len(signed) == LEAVES + len(plan["steps"])
+
+
+def check_largest_step():
+    """Half of the quotas for files and links go to one package, and half to its copy."""
+    systems = fill_tables()
+    sizes = [(25_000, 0), (24_974, 19), (25, 999), (1, 25)]  # files in each layer, and in each file
+
+    def file_id(layer, number):
+        return name("abcd"[layer], number)[:99]  # This leaves room for the suffix.
+
+    for layer, (count, width) in enumerate(sizes):
+        def put_file(n):
+            contains = [file_id(layer - 1, (n * width + i) % sizes[layer - 1][0]) for i in range(width)]
+            call("PUT", f"/files/{file_id(layer, n)}", {"signings": signings(n), "contains": contains}, 201)
+
+        with ThreadPoolExecutor(32) as pool:
+            list(pool.map(put_file, range(count)))
+
+    vars(local).clear()  # The server may have closed this thread's idle connection.
+    call("PUT", "/models/m", {"name": "Printer", "systems": systems}, 201)
+    call("PUT", "/releases/r", {"package": file_id(3, 0), "models": ["m"], "systems": systems}, 201)
+    [step] = plan_rescue()["steps"]
+    assert len(step["files"]) == FILES // 2
+
+    # With one file too many, none of the step is recorded.
+    call("PUT", "/files/extra", {"signings": []}, 201)
+    assert b"100,000 files" in record_step(step, 409)
+    call("GET", f"/files/{step['files'][0]['file']}2", status=404)
+    call("GET", "/releases/r2", status=404)
+    call("DELETE", "/files/extra", status=204)
+
+    record_step(step, 201)
+    record_step(step, 200)
+    assert report("impact?cutoff=2020-01-01")["stranded_models"] == []
+
+
+for check in [check_full_quotas, check_largest_step]:
+    vars(local).clear()
+    environment = {**os.environ, "EDITOR_TOKENS": f"ann:{TOKEN}", "DATA": f"data-{check.__name__}"}
+    with open("server.log", "a") as log:
+        server = subprocess.Popen(os.environ["PROGRAM"], env=environment, stdout=subprocess.PIPE, stderr=log)
+    try:
+        assert server.stdout.readline(), "the server didn't start"
+        check()
+    finally:
+        server.terminate()
+        server.wait()
