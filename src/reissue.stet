@@ -3,6 +3,7 @@ import error
 import json { Json }
 import ./files { SentFile }
 import ./records { File, Id, Ids, Release, Signing }
+import ./releases
 import ./replies
 import ./state { State }
 
@@ -17,35 +18,72 @@ pub data SentStep is Json { suffix: Id, signing: Signing, systems: Ids, files: S
 // `is_new` is false if the release and all the copies were already recorded.
 pub data Reissued { id: Text, release: Release, is_new: Bool }
 
+// Whether every record is still there, as it was, and only files and releases were added.
+pub spec fn keeps_records(before: State, after: State) -> Bool {
+  identical(after, State { ..before, files: after.files, releases: after.releases })
+    and (every id: Text {
+      before.files.row(id) is none or identical(after.files.row(id), before.files.row(id))
+    })
+    and every id: Text {
+      before.releases.row(id) is none or identical(after.releases.row(id), before.releases.row(id))
+    }
+}
+
 // This can fail after it has added some records, so call it in a change, which then saves nothing.
 pub fn record(edit state: State, release_id: Id, step: SentStep) -> Reissued {
+  claim keeps_records(old state, state)
+
   id = copy_id(release_id, step.suffix)
   for signed in step.files { _ = copy_id(signed.file, step.suffix) }
   original = error.found(state.releases.get(release_id))
   check_step(state, original, step)
 
+  adds_files = add_copies(edit state, step)
+  package = copy_id(original.package, step.suffix)
+  release = Release { package, models: original.models, systems: step.systems }
+  releases.check_references(state, release)
+  if state.releases.get(id) is some(recorded) {
+    if recorded != release { fail id_is_taken() }
+    return Reissued { id, release, is_new: adds_files }
+  }
+
+  state.releases.insert(id, release)
+  Reissued { id, release, is_new: true }
+}
+
+// Returns false if all of them were already recorded.
+fn add_copies(edit state: State, step: SentStep) -> Bool {
+  claim only_adds_files(old state, state)
+
   var is_new = false
   for at, signed in step.files {
+    invariant only_adds_files(old state, state)
+
     file = files.resolve(state, copy_of(state, signed, step))
-    file_id = copy_id(signed.file, step.suffix)
-    if state.files.get(file_id) is some(recorded) {
+    id = copy_id(signed.file, step.suffix)
+    if state.files.get(id) is some(recorded) {
       if recorded != file { fail error.with_field(id_is_taken(), "files[{at}].file") }
     } else {
-      state.files.insert(file_id, file)
+      state.files.insert(id, file)
       is_new = true
     }
   }
 
-  package = copy_id(original.package, step.suffix)
-  release = Release { package, models: original.models, systems: step.systems }
-  if state.releases.get(id) is some(recorded) {
-    if recorded != release { fail id_is_taken() }
-  } else {
-    state.releases.insert(id, release)
-    is_new = true
-  }
+  is_new
+}
 
-  Reissued { id, release, is_new }
+// Whether the only change is new files, each of which refers to what's recorded.
+spec fn only_adds_files(before: State, after: State) -> Bool {
+  identical(after, State { ..before, files: after.files }) and every id: Text {
+    if before.files.row(id) is not none {
+      identical(after.files.row(id), before.files.row(id))
+    } else if after.files.row(id) is some(file) {
+      (every signing in file.signings { after.credentials.row(signing.credential) is not none })
+        and every inner_id in file.contains {
+          after.files.row(inner_id) is some(inner) and inner.level < file.level
+        }
+    }
+  }
 }
 
 fn copy_id(id: Str, suffix: Str) -> Id {
