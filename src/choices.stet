@@ -2,6 +2,7 @@
 import ./catalog { Catalog, ListedFile }
 import ./forecast { Forecast, Need }
 import ./impact
+import ./meaning
 import ./records { Signing }
 import ./survival
 
@@ -10,12 +11,44 @@ pub type Reason = no_release | not_accepted
 // A release is referred to by its position in the catalog.
 pub type Choice = rescued_by(Size) | unrescued(Reason)
 
+pub spec fn is_right(
+  choice: Choice,
+  need: Need,
+  forecast: Forecast,
+  cutoff: Moment,
+  signing: Signing,
+) -> Bool {
+  state = forecast.catalog.state
+  is_accepted = meaning.would_accept(state, need.system, signing, forecast.question, cutoff)
+  match choice {
+    :rescued_by(at) => is_accepted
+      and at < forecast.catalog.releases.size
+      and meaning.is_newest_for(state, forecast.catalog.releases[at].id, need.model, need.system)
+    :unrescued(:no_release) => meaning.has_no_release(state, need.model, need.system)
+    :unrescued(:not_accepted) =>
+      not is_accepted and not meaning.has_no_release(state, need.model, need.system)
+  }
+}
+
 // Returns the choice for each stranded pair, in order of model and then of system.
 pub fn for_stranded(forecast: Forecast, cutoff: Moment, signing: Signing) -> List<(Need, Choice)> {
+  claim every need: Need {
+    meaning.is_stranded(forecast.catalog.state, need.model, need.system, forecast.question, cutoff)
+      == any found in result { found.0 == need }
+  }
+
+  claim every found in result { is_right(found.1, found.0, forecast, cutoff, signing) }
+
   catalog = forecast.catalog
   ranked = oldest_first(catalog)
   var prospects = Map<Text, Prospect>()
   for system_id, system in catalog.systems {
+    invariant every id, prospect in prospects {
+      has_newest(prospect.newest, catalog, id)
+        and prospect.accepts_signing
+          == meaning.would_accept(catalog.state, id, signing, forecast.question, cutoff)
+    }
+
     prospects[system_id] = Prospect {
       newest: newest_on(catalog, ranked, system_id),
       accepts_signing: survival.of_signing(catalog, system, signing, forecast.question)
@@ -36,26 +69,102 @@ fn Prospect.choose(self, model_id: Str) -> Choice {
   if @accepts_signing { :rescued_by(release) } else { :unrescued(:not_accepted) }
 }
 
-// Returns the newest release that's offered for each model on this system.
+// Whether `newest` has the newest release that's offered for each model on this system.
+spec fn has_newest(newest: Map<Text, Size>, catalog: Catalog, system_id: Text) -> Bool {
+  every model_id: Text {
+    if newest.get(model_id) is some(at) {
+      at < catalog.releases.size
+        and meaning.is_newest_for(catalog.state, catalog.releases[at].id, model_id, system_id)
+    } else {
+      meaning.has_no_release(catalog.state, model_id, system_id)
+    }
+  }
+}
+
 fn newest_on(catalog: Catalog, ranked: [Size], system_id: Text) -> Map<Text, Size> {
+  proved require is_oldest_first(ranked, catalog)
+  claim has_newest(result, catalog, system_id)
+
   var newest = Map<Text, Size>()
-  for position in ranked {
+  for done, position in ranked {
+    invariant every model_id, at in newest {
+      ranked[..done].has(at)
+        and meaning.is_offered_for(catalog.state, catalog.releases[at].id, model_id, system_id)
+    }
+
+    invariant every i in 0..done {
+      every model_id: Text {
+        if meaning.is_offered_for(
+          catalog.state,
+          catalog.releases[ranked[i]].id,
+          model_id,
+          system_id,
+        ) {
+          newest.get(model_id) is some(at)
+            and meaning.is_as_new(
+              catalog.state,
+              catalog.releases[at].id,
+              catalog.releases[ranked[i]].id,
+            )
+        }
+      }
+    }
+
     release = catalog.releases[position]
-    if not release.systems.has(system_id) { continue }
-    for model_id in release.models { newest[model_id] = position }
+    if release.systems.has(system_id) { put_all(edit newest, release.models, position) }
   }
 
   newest
 }
 
-// Returns the positions of all the releases.
-fn oldest_first(catalog: Catalog) -> List<Size> {
+fn put_all(edit newest: Map<Text, Size>, model_ids: [Text], position: Size) {
+  claim every id: Text {
+    newest.get(id) == if model_ids.has(id) { some(position) } else { (old newest).get(id) }
+  }
+
+  for id in model_ids { newest[id] = position }
+}
+
+// Whether `ranked` has the positions of all the releases, from the oldest to the newest.
+spec fn is_oldest_first(ranked: [Size], catalog: Catalog) -> Bool {
   releases = catalog.releases
-  stamps = releases.map(release => latest_stamp(catalog.files[release.package]))
+  (every at in ranked { at < releases.size })
+    and (every at in 0..releases.size {
+      any found in ranked { found == at }
+    })
+    and every later in 0..ranked.size {
+      every earlier in 0..=later {
+        meaning.is_as_new(catalog.state, releases[ranked[later]].id, releases[ranked[earlier]].id)
+      }
+    }
+}
+
+fn oldest_first(catalog: Catalog) -> List<Size> {
+  claim is_oldest_first(result, catalog)
+
+  releases = catalog.releases
+  stamps = releases.map(release => latest_stamp(catalog.files[release.package].signings))
+  prove every a in 0..releases.size {
+    every b in 0..releases.size {
+      meaning.is_stamped_later(
+        meaning.package_signings(catalog.state, releases[a].id),
+        meaning.package_signings(catalog.state, releases[b].id),
+      ) == (stamps[a] > stamps[b])
+    }
+  }
+
   List.filled_by(releases.size, at => Size(at)).sorted_by(at => (stamps[at], releases[at].id[..]))
 }
 
-// In microseconds. A file with no timestamp counts as older than any that has one.
-fn latest_stamp(file: ListedFile) -> Int {
-  file.signings.filter_map(signing => signing.timestamp?.time).max()?.micros() else Int.min_value()
+// In microseconds. Having no timestamp counts as older than having any.
+fn latest_stamp(signings: [Signing]) -> Int {
+  claim every signing in signings {
+    if signing.timestamp is some(stamp) { Int.min_value() < stamp.time.micros() <= result }
+  }
+
+  claim result == Int.min_value() or any signing in signings {
+    signing.timestamp is some(stamp) and stamp.time.micros() == result
+  }
+
+  signings.filter_map(signing => signing.timestamp?.time).max()?.micros() else Int.min_value()
 }

@@ -166,6 +166,72 @@ pub spec fn needs_repair(
     and not installs(state, system_id, file_id, question, cutoff)
 }
 
+// ## Rescues
+
+// Whether the credential is recorded, and has neither an incident nor a revocation.
+pub spec fn is_safe_replacement(state: State, credential_id: Text) -> Bool {
+  state.credentials.row(credential_id) is some(credential)
+    and credential.revoked_from is none
+    and every id: Text { state.incidents.row(id)?.credential != credential_id }
+}
+
+pub spec fn would_accept(
+  state: State,
+  system_id: Text,
+  signing: Signing,
+  question: Question,
+  cutoff: Moment,
+) -> Bool {
+  state.systems.row(system_id) is some(system)
+    and is_valid(state, system, signing, question, cutoff)
+}
+
+pub spec fn is_offered_for(
+  state: State,
+  release_id: Text,
+  model_id: Text,
+  system_id: Text,
+) -> Bool {
+  state.releases.row(release_id) is some(release)
+    and names(release.models, model_id)
+    and names(release.systems, system_id)
+}
+
+// The signings of the release's package itself.
+pub spec fn package_signings(state: State, release_id: Text) -> [Signing] {
+  release = state.releases.row(release_id) else return []
+  package = state.files.row(release.package) else return []
+  package.signings
+}
+
+// Whether one of `mine` has a timestamp, and none of `theirs` has one that's as late.
+pub spec fn is_stamped_later(mine: [Signing], theirs: [Signing]) -> Bool {
+  any signing in mine {
+    signing.timestamp is some(stamp) and every other in theirs {
+      if other.timestamp is some(rival) { rival.time < stamp.time }
+    }
+  }
+}
+
+pub spec fn is_as_new(state: State, release_id: Text, other_id: Text) -> Bool {
+  opaque
+  mine = package_signings(state, release_id)
+  theirs = package_signings(state, other_id)
+  is_stamped_later(mine, theirs) or (not is_stamped_later(theirs, mine) and release_id >= other_id)
+}
+
+pub spec fn is_newest_for(state: State, release_id: Text, model_id: Text, system_id: Text) -> Bool {
+  is_offered_for(state, release_id, model_id, system_id) and every other_id: Text {
+    if is_offered_for(state, other_id, model_id, system_id) {
+      is_as_new(state, release_id, other_id)
+    }
+  }
+}
+
+pub spec fn has_no_release(state: State, model_id: Text, system_id: Text) -> Bool {
+  every release_id: Text { not is_offered_for(state, release_id, model_id, system_id) }
+}
+
 // ## Coverage
 
 pub spec fn is_signed_by(state: State, file_id: Text, credential_id: Str) -> Bool {
