@@ -97,6 +97,12 @@ pub fn planned_inside(catalog: Catalog, position: Size, planned: Set<Size>) -> L
         and any at in 0..catalog.files.size { planned.has(at) and catalog.files[at].id == file_id })
   }
 
+  claim every file_id: Text {
+    result.has(file_id) == any at in catalog.files[position].inner {
+      planned.has(at) and catalog.files[at].id == file_id
+    }
+  }
+
   catalog.files[position].inner.filter(at => planned.has(at)).map(at => catalog.files[at].id)
 }
 
