@@ -141,6 +141,18 @@ fn rescue_of(
   now: Moment,
   signing: Signing,
 ) -> Plan {
+  // It answers for the same times as an impact, and is otherwise refused only for its replacement.
+  claim if state.credentials.row(id) is some(credential) {
+    cutoff = given_cutoff else cutoffs.recommend(state, id, credential).cutoff
+    at = given_at else max(now, cutoff)
+    succeeds == (at >= cutoff and meaning.is_safe_replacement(state, signing.credential))
+      and if succeeds {
+        result == rescue.plan(state, Question { credential: id, at }, cutoff, signing)
+      }
+  } else {
+    fails
+  }
+
   (cutoff, at) = fill_in_times(state, id, given_cutoff, given_at, now)
   rescue.plan(state, Question { credential: id, at }, cutoff, signing)
 }

@@ -1,12 +1,13 @@
 // A plan that gives every stranded model a driver, where a new signing can.
 import error
 import json { Json }
-import ./catalog { Catalog }
+import ./catalog { Catalog, inner_files_come_first }
 import ./choices { Choice, Reason }
 import ./cutoffs
 import ./forecast { Forecast, Need }
 import ./meaning { Question }
 import ./records { Signing }
+import ./repairs
 import ./replies
 import ./signing_order { Goal, PlannedFile }
 import ./state { State }
@@ -22,26 +23,132 @@ pub data Plan is Json {
 pub data Step { release: Text, rescues: List<Need>, systems: List<Text>, files: List<PlannedFile> }
 pub data Unrescued { model: Text, system: Text, reason: Reason }
 
+// Each stranded pair is rescued or else listed as unrescued, and no other pair is.
+pub spec fn covers_stranded(plan: Plan, state: State, question: Question) -> Bool {
+  every need: Need {
+    meaning.is_stranded(state, need.model, need.system, question, plan.cutoff)
+      == ((any step in plan.steps { step.rescues.has(need) })
+        or any row in plan.unrescued { row.model == need.model and row.system == need.system })
+  }
+}
+
+// A pair is rescued by its newest release, if it has one and its system would accept the signing.
+pub spec fn chooses_rightly(
+  plan: Plan,
+  state: State,
+  question: Question,
+  signing: Signing,
+) -> Bool {
+  steps_are_right = every step in plan.steps {
+    step.rescues.size > 0
+      and (every id: Text {
+        step.systems.has(id) == any need in step.rescues { need.system == id }
+      })
+      and every need in step.rescues {
+        meaning.is_newest_for(state, step.release, need.model, need.system)
+          and meaning.would_accept(state, need.system, signing, question, plan.cutoff)
+      }
+  }
+
+  steps_are_right and every row in plan.unrescued {
+    if meaning.has_no_release(state, row.model, row.system) {
+      row.reason == :no_release
+    } else {
+      row.reason == :not_accepted
+        and not meaning.would_accept(state, row.system, signing, question, plan.cutoff)
+    }
+  }
+}
+
+pub spec fn files_by_step(steps: [Step]) -> [List<PlannedFile>] { steps.map(step => step.files) }
+
+// Whether the file is, or is inside, the step's package, and fails on one of the step's systems.
+pub spec fn Step.needs(
+  self,
+  file_id: Text,
+  state: State,
+  question: Question,
+  cutoff: Moment,
+) -> Bool {
+  state.releases.row(@release) is some(release)
+    and meaning.is_within(state, file_id, release.package)
+    and any system_id in @systems {
+      not meaning.installs(state, system_id, file_id, question, cutoff)
+    }
+}
+
+// The steps sign just the files that they need, each in the first step that reaches it.
+pub spec fn signs_rightly(steps: [Step], state: State, question: Question, cutoff: Moment) -> Bool {
+  files = files_by_step(steps)
+  is_exact = every id: Text {
+    signing_order.is_signed(files, id)
+      == any step in steps { step.needs(id, state, question, cutoff) }
+  }
+
+  is_exact
+    and signing_order.names_inner_files(files, state)
+    and signing_order.is_in_order(files)
+    and every number, step in steps {
+      state.releases.row(step.release) is some(release)
+        and signing_order.builds(files, number, release.package)
+    }
+}
+
 // Supposes that each of the plan's files is given `signing`.
 pub fn plan(state: State, question: Question, cutoff: Moment, signing: Signing) -> Plan {
+  claim succeeds == meaning.is_safe_replacement(state, signing.credential)
+  claim if succeeds {
+    result.cutoff == cutoff
+      and result.at == question.at
+      and cutoffs.warns_rightly(result.incidents_not_covered, state, question.credential, cutoff)
+  }
+
+  claim if succeeds { covers_stranded(result, state, question) }
+  claim if succeeds { chooses_rightly(result, state, question, signing) }
+  claim if succeeds { signs_rightly(result.steps, state, question, cutoff) }
+
   check_replacement(state, signing.credential)
 
   catalog = Catalog.of(state)
   forecast = Forecast(catalog, question)
   decided = choices.for_stranded(forecast, cutoff, signing)
+  chosen = chosen_releases(catalog, decided)
+  prove every it in chosen {
+    every need in it.rescues {
+      meaning.is_newest_for(state, it.release, need.model, need.system)
+        and meaning.would_accept(state, need.system, signing, question, cutoff)
+    }
+  }
+
   Plan {
     cutoff,
     at: question.at,
     incidents_not_covered: cutoffs.incidents_not_covered(state, question.credential, cutoff),
-    steps: steps_for(forecast, cutoff, chosen_releases(catalog, decided)),
-    unrescued: decided.filter_map(((need, choice)) => {
-      :unrescued(reason) = choice else return none
-      Unrescued { model: need.model, system: need.system, reason }
-    }),
+    steps: steps_for(forecast, cutoff, chosen),
+    unrescued: unrescued_in(decided),
   }
 }
 
-fn check_replacement(state: State, credential_id: Str) {
+fn unrescued_in(decided: [(Need, Choice)]) -> List<Unrescued> {
+  claim every row in result {
+    decided.has((Need { model: row.model, system: row.system }, :unrescued(row.reason)))
+  }
+
+  claim every (need, choice) in decided {
+    if choice is :unrescued(_) {
+      any row in result { row.model == need.model and row.system == need.system }
+    }
+  }
+
+  decided.filter_map(((need, choice)) => {
+    :unrescued(reason) = choice else return none
+    Unrescued { model: need.model, system: need.system, reason }
+  })
+}
+
+fn check_replacement(state: State, credential_id: Text) {
+  claim succeeds == meaning.is_safe_replacement(state, credential_id)
+
   credential = state.credentials.get(credential_id) else fail replies.not_recorded("with")
   has_incident = state.incidents.count_by(it => it.credential, credential_id) > 0
   if has_incident or credential.revoked_from is not none {
@@ -56,13 +163,40 @@ data Chosen { release: Text, package: Size, rescues: List<Need> }
 
 // Returns the releases that rescue something, in the order of their steps.
 fn chosen_releases(catalog: Catalog, decided: [(Need, Choice)]) -> List<Chosen> {
+  claim every it in result {
+    it.rescues.size > 0 and any at, release in catalog.releases {
+      release.id == it.release
+        and release.package == it.package
+        and every need in it.rescues { decided.has((need, :rescued_by(Size(at)))) }
+    }
+  }
+
+  claim every (need, choice) in decided {
+    if choice is :rescued_by(_) {
+      any it in result { it.rescues.has(need) }
+    }
+  }
+
   var chosen = catalog.releases.map(release => Chosen {
     release: release.id,
     package: release.package,
     rescues: [],
   })
 
-  for (need, choice) in decided {
+  for done, (need, choice) in decided {
+    invariant chosen.size == catalog.releases.size
+    invariant every at, it in chosen {
+      it.release == catalog.releases[at].id
+        and it.package == catalog.releases[at].package
+        and every other in it.rescues { decided.has((other, :rescued_by(Size(at)))) }
+    }
+
+    invariant every i in 0..done {
+      if decided[i].1 is :rescued_by(at) {
+        at < chosen.size and chosen[at].rescues.has(decided[i].0)
+      }
+    }
+
     if choice is :rescued_by(position) { chosen[position].rescues.push(need) }
   }
 
@@ -72,17 +206,70 @@ fn chosen_releases(catalog: Catalog, decided: [(Need, Choice)]) -> List<Chosen> 
 }
 
 fn steps_for(forecast: Forecast, cutoff: Moment, chosen: [Chosen]) -> List<Step> {
+  spec state = forecast.catalog.state
+  proved require every it in chosen {
+    it.package < forecast.catalog.files.size
+      and state.releases.row(it.release) is some(release)
+      and release.package == forecast.catalog.files[it.package].id
+      and every need in it.rescues { forecast.catalog.systems.has(need.system) }
+  }
+
+  claim result.size == chosen.size and every number, step in result {
+    step.release == chosen[number].release
+      and step.rescues == chosen[number].rescues
+      and every id: Text {
+        step.systems.has(id) == any need in step.rescues { need.system == id }
+      }
+  }
+
+  claim signs_rightly(result, state, forecast.question, cutoff)
+
   goals = chosen.map(it => Goal { package: it.package, systems: systems_of(it.rescues) })
   files = signing_order.list(forecast, cutoff, goals)
-  List.filled_by(chosen.size, number => Step {
+  steps = List.filled_by(chosen.size, number => Step {
     release: chosen[number].release,
     rescues: chosen[number].rescues,
     systems: goals[number].systems,
     files: files[number],
   })
+
+  spec listed = forecast.catalog.files
+  prove identical(files_by_step(steps), files)
+  prove every number, step in steps {
+    every at in 0..listed.size {
+      step.needs(listed[at].id, state, forecast.question, cutoff)
+        == (repairs.is_within(forecast.catalog, at, goals[number].package)
+          and any id in goals[number].systems { not forecast.installs(id, at, cutoff) })
+    }
+  }
+
+  prove every goal in goals {
+    every id in goal.systems { forecast.catalog.systems.has(id) }
+  }
+
+  prove every at in 0..listed.size {
+    signing_order.is_needed(forecast, cutoff, goals, at)
+      == any step in steps { step.needs(listed[at].id, state, forecast.question, cutoff) }
+  }
+
+  prove every id: Text {
+    every number, step in steps {
+      if step.needs(id, state, forecast.question, cutoff) {
+        any at in 0..listed.size { listed[at].id == id }
+      }
+    }
+  } by {
+    inner_files_come_first(forecast.catalog, goals[number].package, id)
+  }
+
+  steps
 }
 
 fn systems_of(needs: [Need]) -> List<Text> {
+  claim every id: Text {
+    result.has(id) == any need in needs { need.system == id }
+  }
+
   var systems = needs.map(need => need.system).sorted()
   systems.dedup()
   systems

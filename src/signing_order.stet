@@ -67,8 +67,9 @@ pub spec fn builds(steps: [List<PlannedFile>], number: Int, package_id: Text) ->
 
 // Whether some goal needs the file at `position`, and it fails on one of that goal's systems.
 pub spec fn is_needed(forecast: Forecast, cutoff: Moment, goals: [Goal], position: Int) -> Bool {
-  any system_id, _ in forecast.catalog.systems {
-    is_needed_on(forecast, cutoff, goals, position, system_id)
+  any system_id: Text {
+    forecast.catalog.systems.has(system_id)
+      and is_needed_on(forecast, cutoff, goals, position, system_id)
   }
 }
 
