@@ -29,9 +29,70 @@ pub spec fn keeps_records(before: State, after: State) -> Bool {
     }
 }
 
+// Whether `id` is `original_id` plus the suffix.
+pub spec fn is_suffixed(id: Text, original_id: Text, suffix: Text) -> Bool {
+  id == original_id + suffix
+}
+
+// Whether `inner` is the original's inner files, with the copies of those in `after` in their
+// place.
+pub spec fn swaps_in_copies(inner: [Text], original: [Text], after: [Text], suffix: Text) -> Bool {
+  every id: Text {
+    inner.has(id) == any was in original {
+      if after.has(was) { is_suffixed(id, was, suffix) } else { id == was }
+    }
+  }
+}
+
+// Whether the file's copy is recorded, with the step's signing alone.
+pub spec fn has_copy(state: State, signed: SignedFile, step: SentStep) -> Bool {
+  state.files.row(signed.file) is some(original) and any id: Text {
+    is_suffixed(id, signed.file, step.suffix)
+      and state.files.row(id) is some(file)
+      and file.signings == [step.signing]
+      and swaps_in_copies(file.contains, original.contains, signed.after, step.suffix)
+  }
+}
+
+// Whether the record `id` is the step's copy of the release.
+pub spec fn is_reissue(state: State, id: Text, release_id: Text, step: SentStep) -> Bool {
+  is_suffixed(id, release_id, step.suffix)
+    and state.releases.row(release_id) is some(original)
+    and state.releases.row(id) is some(release)
+    and is_suffixed(release.package, original.package, step.suffix)
+    and release.models == original.models
+    and release.systems == step.systems
+}
+
+// Whether `after` has all that `before` had, the step's copies, its release `id`, and nothing else.
+pub spec fn records_step(
+  before: State,
+  after: State,
+  id: Text,
+  release_id: Text,
+  step: SentStep,
+) -> Bool {
+  keeps_records(before, after)
+    and is_reissue(after, id, release_id, step)
+    and (every other: Text {
+      other == id or identical(after.releases.row(other), before.releases.row(other))
+    })
+    and (every signed in step.files { has_copy(after, signed, step) })
+    and adds_no_other_file(before, after, step)
+}
+
+spec fn adds_no_other_file(before: State, after: State, step: SentStep) -> Bool {
+  every id: Text {
+    if before.files.row(id) is none and after.files.row(id) is not none {
+      any signed in step.files { is_suffixed(id, signed.file, step.suffix) }
+    }
+  }
+}
+
 // This can fail after it has added some records, so call it in a change, which then saves nothing.
 pub fn record(edit state: State, release_id: Id, step: SentStep) -> Reissued {
   claim keeps_records(old state, state)
+  claim if succeeds { records_step(old state, state, result.id, release_id, step) }
 
   id = copy_id(release_id, step.suffix)
   for signed in step.files { _ = copy_id(signed.file, step.suffix) }
@@ -53,11 +114,15 @@ pub fn record(edit state: State, release_id: Id, step: SentStep) -> Reissued {
 
 // Returns false if all of them were already recorded.
 fn add_copies(edit state: State, step: SentStep) -> Bool {
-  claim only_adds_files(old state, state)
+  claim only_adds_files(old state, state) and adds_no_other_file(old state, state, step)
+  claim if succeeds {
+    every signed in step.files { has_copy(state, signed, step) }
+  }
 
   var is_new = false
   for at, signed in step.files {
-    invariant only_adds_files(old state, state)
+    invariant only_adds_files(old state, state) and adds_no_other_file(old state, state, step)
+    invariant every i in 0..at { has_copy(state, step.files[i], step) }
 
     file = files.resolve(state, copy_of(state, signed, step))
     id = copy_id(signed.file, step.suffix)
@@ -86,7 +151,9 @@ spec fn only_adds_files(before: State, after: State) -> Bool {
   }
 }
 
-fn copy_id(id: Str, suffix: Str) -> Id {
+fn copy_id(id: Id, suffix: Id) -> Id {
+  claim if succeeds { is_suffixed(result, id, suffix) }
+
   error.check_field("suffix", Id.of("{id}{suffix}"), "makes an id longer than 100 characters")
 }
 
@@ -95,13 +162,24 @@ fn id_is_taken() -> error.Error {
 }
 
 fn copy_of(state: State, signed: SignedFile, step: SentStep) -> SentFile {
-  after = Set.of(signed.after)
-  inner = inner_files(state, signed.file).map(id => {
-    if after.has(id) { copy_id(id, step.suffix) } else { id }
-  })
+  claim if succeeds {
+    result.signings == [step.signing]
+      and state.files.row(signed.file) is some(original)
+      and swaps_in_copies(result.contains, original.contains, signed.after, step.suffix)
+  }
 
-  // The original may already have a copy beside the file that it replaces.
-  SentFile { signings: [step.signing], contains: Set.of(inner).keys() }
+  after = Set.of(signed.after)
+  original = inner_files(state, signed.file)
+
+  // This is a set because the original may already have a copy beside the file that it replaces.
+  var inner = Set<Id>()
+  for done, id in original {
+    invariant swaps_in_copies(inner.keys(), original[..done], signed.after, step.suffix)
+
+    inner.add(if after.has(id) { copy_id(id, step.suffix) } else { id })
+  }
+
+  SentFile { signings: [step.signing], contains: inner.keys() }
 }
 
 // Fails with 422 unless the step fits the release, and has every copy by the time that it's needed.
@@ -163,6 +241,8 @@ fn files_within(state: State, package: Id) -> Set<Id> {
   found
 }
 
-fn inner_files(state: State, id: Str) -> Ids {
+fn inner_files(state: State, id: Text) -> Ids {
+  claim state.files.row(id) is some(file) and result == file.contains
+
   (state.files.get(id) else panic("State.rules keeps each file that's in use")).contains
 }
