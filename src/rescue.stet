@@ -184,7 +184,6 @@ fn chosen_releases(catalog: Catalog, decided: [(Need, Choice)]) -> List<Chosen> 
   })
 
   for done, (need, choice) in decided {
-    invariant chosen.size == catalog.releases.size
     invariant every at, it in chosen {
       it.release == catalog.releases[at].id
         and it.package == catalog.releases[at].package

@@ -160,17 +160,12 @@ fn first_steps(catalog: Catalog, goals: [Goal], planned: Set<Size>) -> List<Int>
   var first = List.filled(catalog.files.size, goals.size)
   for number, goal in goals {
     invariant every n in 0..number { first[goals[n].package] <= n }
-    invariant every at in 0..first.size {
-      0 <= first[at] <= goals.size and (first[at] == goals.size or goals[first[at]].package == at)
-    }
 
     first[goal.package] = min(first[goal.package], number)
   }
 
   // Going from the outermost files inward, a file's step is final by the time that it's reached.
   for position in reverse 0..catalog.files.size {
-    invariant first.size == catalog.files.size
-    invariant every number, goal in goals { first[goal.package] <= number }
     invariant every at in position..first.size {
       if planned.has(at) {
         every inner in catalog.files[at].inner { first[inner] <= first[at] }
@@ -205,8 +200,6 @@ fn by_step(first: [Int], planned: Set<Size>, step_count: Size) -> List<List<Size
 
   var steps = List.filled(step_count, List<Size>())
   for position, number in first {
-    invariant steps.size == step_count and is_grouped(steps, first, planned, position)
-
     if planned.has(position) { steps[number].push(position) }
   }
 

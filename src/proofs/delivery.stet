@@ -159,16 +159,6 @@ proof fn copy_follows_after(done: Rescue, signed: SignedFile, sent: SentStep, co
   require every id in inner { names(signed.after, id) == done.signs(id) }
 
   claim done.is_copy(copy_id, signed.file)
-
-  prove done.after.files.row(copy_id) is some(file)
-    and reissue.swaps_in_copies(file.contains, inner, signed.after, done.suffix)
-  prove every id in meaning.inner_files(done.after, copy_id) {
-    any was in inner {
-      if names(signed.after, was) { is_suffixed(id, was, done.suffix) } else { id == was }
-    }
-  } by {
-    prove meaning.inner_files(done.after, copy_id).has(id)
-  }
 }
 
 proof fn signed_files_have_copies(done: Rescue, file_id: Text, copy_id: Text) {
@@ -242,10 +232,11 @@ proof fn rescued_pairs_have_drivers(done: Rescue, number: Size, need: Need) {
   step = done.plan.steps[number]
   prove meaning.is_offered_for(done.before, step.release, need.model, need.system)
   prove meaning.is_stranded(done.before, need.model, need.system, done.question, done.plan.cutoff)
-  prove is_reissue(done.after, done.calls[number].id, step.release, done.calls[number].sent)
   original = done.before.releases.row(step.release) else return
   release = done.after.releases.row(done.calls[number].id) else return
   prove step.systems.has(need.system)
+
+  // The pair was stranded, so the package doesn't install there, and the plan has to sign it.
   prove step.needs(original.package, done.before, done.question, done.plan.cutoff)
   copies_install(done, step, need.system, original.package, release.package)
 }
@@ -313,8 +304,4 @@ proof fn one_pair(done: Rescue, model: Text, system: Text) {
   } by {
     new_releases_skip_the_unrescued(done, number, model, system)
   }
-
-  prove meaning.is_stranded(done.before, need.model, need.system, done.question, cutoff)
-    == ((any step in done.plan.steps { step.rescues.has(need) })
-      or any row in done.plan.unrescued { row.model == model and row.system == system })
 }

@@ -154,14 +154,12 @@ proof fn each_step_builds_its_package(
 
   claim every number, goal in goals { builds(steps, number, files[goal.package].id) }
 
-  signs_what_is_planned(steps, positions, catalog, first, planned)
   prove every n, step in steps {
     every i in 0..step.size {
       step[i].file == files[goals[n].package].id
         or any outer in step { outer.after.has(step[i].file) }
     }
   } by {
-    prove is_reached(first, catalog, goals, planned, positions[n][i], 0)
     prove every j in 0..step.size {
       if files[positions[n][j]].inner.has(positions[n][i]) { step[j].after.has(step[i].file) }
     }
