@@ -51,9 +51,6 @@ These are the answers that the service gives until the owner says otherwise.
 - The repair list covers every broken release, including old ones whose models have another driver. Delete
   a release that's no longer offered.
 - A model that has no release for one of its systems is reported as stranded there, with nothing to sign.
-- A plan rescues each stranded pair of model and system with the newest release that's offered for it, if
-  that system would accept the new signing. It signs just the files in those releases that don't install
-  on their steps' systems.
 - A plan's `signed_at` may be after its `at`. A revocation makes `with` unsafe even if it's in the future.
 - A step has no `files` if earlier steps sign all that it needs. It still has to be recorded.
 - A plan only orders a file before the packages that are rebuilt with its copy. A package in an earlier

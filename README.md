@@ -2,7 +2,8 @@
 
 An HTTP service that tracks which signing credentials vouch for which printer drivers. When one
 expires or may have been stolen, it recommends a cutoff, shows what would stop installing at that or
-any other cutoff, and lists the files to sign again. It holds only records, and never keys or files.
+any other cutoff, and lists the files to sign again. It also plans the rescue of the printer models that
+are left without a driver, and records each step. It holds only records, and never keys or files.
 
 ## Running it
 
@@ -49,7 +50,8 @@ The last line answers for the recommended cutoff:
 }
 ```
 
-Sign the files in that order, record each under a new id, and point the release at the new package.
+Sign the files in that order, record each under a new id, and point the release at the new package. To
+sign only what gives each model a driver, and record it a release at a time, see Rescues below.
 
 ## Records
 
@@ -82,10 +84,71 @@ which means its start in UTC. In a URL, write a time's `+` as `%2B`.
 | `coverage` | The files that it has signed, and the releases and models that have them inside |
 | `recommendation` | The latest safe `cutoff`, and its `basis`: `expiry`, `revocation` or an `incident` |
 | `impact?cutoff=…&at=…` | As above. `cutoff` defaults to the recommended one, and `at` to now or the cutoff, whichever is later. A cutoff is unsafe if it has `incidents_not_covered` |
+| `rescue?with=…&digest=…&authority=…` | A plan, as under Rescues. It also takes `signed_at`, and an impact's `cutoff` and `at` |
 | `timeline?at=…` | Every cutoff up to `at`, which defaults to now. A cutoff loses what's in `regardless`, and in each of the `steps` at or after it. For a cutoff after `at`, even the `recommended` one, ask again with a later `at` |
 
 With the quotas for systems, files, models and releases full, an impact took about 2.5 s and the server
-0.8 GB. With every id and table at its longest too, it took 70 s and 4.5 GB.
+0.8 GB, and a plan took 1.5 s. With every id and table at its longest too, an impact took 70 s and 4.5 GB,
+and a plan 35 s.
+
+## Rescues
+
+A plan supposes a new signing by the credential `with`, timestamped by `authority` at `signed_at`, which
+is a time or a date and defaults to now. `with` may be the credential in question, whose cutoff then
+applies to the new signing too. It gets 422 if it isn't recorded, and 409 `unsafe_replacement` if it has
+an incident or a revocation. To go on with the example:
+
+```sh
+api PUT /credentials/2027 '{"issuer": "Root CA", "valid_from": "2027-01-01T00:00:00Z", "expires_at": "2037-01-01T00:00:00Z"}'
+api GET '/credentials/2020/rescue?with=2027&digest=sha256&authority=Clock%20Co&signed_at=2027-01-08&at=2027-01-08'
+```
+
+```json
+{
+  "cutoff": "2024-03-01T00:00:00.000Z",
+  "at": "2027-01-08T00:00:00.000Z",
+  "incidents_not_covered": [],
+  "steps": [{
+    "release": "1.0",
+    "rescues": [{"model": "laser-9", "system": "win11"}],
+    "systems": ["win11"],
+    "files": [{"file": "laser-1.sys", "after": []}, {"file": "setup-1.exe", "after": ["laser-1.sys"]}]
+  }],
+  "unrescued": []
+}
+```
+
+- A stranded pair of model and system is `unrescued`, with a `reason`, if it has `no_release`, or else if
+  the new signing is `not_accepted` there. Pairs are sorted by model, and then by system.
+- Any other is rescued by the newest release that's offered for it, whose package itself has the latest
+  timestamp, from any authority. No timestamp counts as oldest, and a tie goes to the id that sorts last.
+- Each such release is one step. Those with more `rescues` come first, and then they go by id.
+- The plan signs each file that is, or is inside, a step's package and doesn't install on one of that
+  step's systems. `after` has the plan's files that are directly inside it. A file is in the first step
+  whose package is that file or reaches it through `after`, and follows everything in its `after`.
+
+Once a step's files are signed, an editor sends its `systems` and `files`, with the real signing:
+
+```sh
+api POST /releases/1.0/reissue '{"suffix": "-r1", "systems": ["win11"],
+  "signing": {"credential": "2027", "digest": "sha256", "timestamp": {"authority": "Clock Co", "time": "2027-01-08T00:00:00Z"}},
+  "files": [{"file": "laser-1.sys", "after": []}, {"file": "setup-1.exe", "after": ["laser-1.sys"]}]}'
+```
+
+Each file is copied under its id plus the suffix, with that signing alone. A copy contains the copies of
+the files in its `after`, and the originals of the rest. The reply is a new release, `1.0-r1`, with the
+package's copy, the same models and those systems. The old release stays. Send the steps in order, and
+all with the same suffix.
+
+| Status | When |
+|-|-|
+| 201, 200 | It's recorded. 200 means that all of its records already existed, exactly so |
+| 400 | The suffix is empty, a file is repeated, or a new id isn't valid |
+| 422, with the `field` | The credential isn't recorded, or a needed copy is neither recorded nor earlier in `files` (`not_recorded`). A file isn't the package or inside it, an `after` isn't directly inside its file, or the release isn't offered on a system (`not_in_release`) |
+| 409 | A different file or release has one of the new ids (`unchangeable`), or a quota is full |
+
+The body may have 64 MiB, which fits the largest step that the quotas allow. That has 50,000 files, and
+took 1 to 4 s, during which other writes wait.
 
 ## What's proved, and what's tested
 
@@ -108,6 +171,18 @@ Proved of the answers, for any stored records. src/meaning.stet defines the term
 - For every cutoff, the timeline shows exactly the models and releases that are lost at the time `at`,
   latest step first. A cutoff after `at` may lose more once it takes effect.
 - `coverage` has exactly the files, releases and models that the credential vouches for.
+- A plan has exactly the stranded pairs. Each is rescued by its newest release, or has the right reason
+  why not. Its files, their `after` and their steps are as described under Rescues, and none comes twice
+  or before anything in its `after`. Its `cutoff`, `at` and `incidents_not_covered` are an impact's.
+- A plan never signs with a credential that has an incident or a revocation. It's refused only for that,
+  for a `with` that isn't recorded, or where an impact would be.
+
+Proved of recording a step:
+- It never changes an existing record. If it's accepted, its copies and its release are as described
+  under Rescues, and it adds nothing else.
+- If each of a plan's steps is accepted in order, with the plan's signing, one suffix and no other change
+  meanwhile, the same cutoff and `at` then strand exactly the pairs in `unrescued`. That a plan's steps are
+  accepted under an unused suffix, which other steps are refused, and each status are only tested.
 
 Proved of every route:
 - It needs a sign-in, except for /healthz, and it needs an editor if it writes.
@@ -124,11 +199,12 @@ Where the proofs stop:
   time that it couldn't write as RFC 3339.
 - They don't show that a request gets an answer, without a panic or running out of time or memory. That's
   tested by generated requests, and with the quotas full.
-- Apart from the repair list and the timeline's steps, a list's order and its having no repeats are only
-  tested.
+- Apart from the repair list, a plan's files and the timeline's steps, a list's order and its having no
+  repeats are only tested. That includes a plan's having each pair and each release just once.
 
 Checked at run time: the quotas, and on every report, that each file comes after those inside it and
 that the files and credentials it reads exist. If not, the request fails.
 
-Also tested: the impact and the timeline against a slow model, which token gives which role, callers who
-act at once, and that an acknowledged record of any kind survives crashes, power failures and a full disk.
+Also tested: the impact, the timeline and the plan against a slow model, which token gives which role,
+callers who act at once, and that through crashes, power failures and a full disk an acknowledged record
+of any kind survives, and a step is recorded whole or not at all.
