@@ -878,9 +878,18 @@ test "whatever fails, a step is recorded whole or not at all" {
   })
 }
 
+// Just the release b-1, since a shorter scene is tried in more orders.
+fn record_release_b() {
+  put_new("/credentials/new", credential)
+  put_new("/systems/win11", system_table)
+  for id in ["b.sys", "core.dll"] { _ = put_file(id, "new", none) }
+  _ = put_file("b1.exe", "new", none, ["b.sys", "core.dll"])
+  expect put_release("b-1", "b1.exe", [], ["win11"]).status() == 201
+}
+
 test "when editors record a step at once, one signing gets all of its copies" {
   with_server(() => {
-    record_theft()
+    record_release_b()
     days = ["2026-01-01", "2026-01-01", "2026-01-02"]
     statuses = simulate(only: [], () => tasks.map_index(3, i => {
       body = step_body("-r1", files_b).replace("2026-01-01", days[i])
@@ -897,11 +906,11 @@ test "when editors record a step at once, one signing gets all of its copies" {
 
 test "when a copy is deleted just as a step needs it, only one of the two happens" {
   with_server(() => {
-    record_theft()
+    record_release_b()
     _ = put_file("core.dll-r1", "new", "2025-06-01")
     statuses = simulate(only: [], () => tasks.map_index(2, i => {
       if i == 0 { return signed_in("bo").delete("/files/core.dll-r1").status() }
-      send_step("a-2", step_body("-r1", files_a)).status()
+      send_step("b-1", step_body("-r1", `[{"file":"b1.exe","after":["core.dll"]}]`)).status()
     }))
 
     expect statuses == [204, 422] or statuses == [409, 201]
