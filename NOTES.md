@@ -3,12 +3,10 @@
 ## Open questions
 These are the answers that the service gives until the owner says otherwise.
 
-1. **Is any file that's recorded under a copy's id that copy?** Yes, if a step needs the copy and doesn't
-   list the file. An earlier step may have been signed at another time, or recorded by hand, so there's
-   nothing exact to compare it with. With a suffix that's already in use, a package can so get a file
-   that has nothing to do with it.
-2. **How is a file or a release with a 100-character id reissued?** By hand, with PUTs. A plan may list it,
-   but no suffix fits, so its step gets 400. Each reissue makes an id longer.
+1. **Where does a plan list a skipped model that gets a driver anyway?** In `rescues`. A step's new release
+   is for all of its original's models, so one that's made for another model can serve a skipped one too,
+   on the step's systems. Calling that pair `unrescued` would break rule 8. It goes under the newest such
+   step's release, and counts toward the order of the steps like any other pair.
 
 ## Rules that must always hold
 1. A package counts as installable on a system only when it and all its required files, however
@@ -23,6 +21,9 @@ These are the answers that the service gives until the owner says otherwise.
    the same impact strands exactly the pairs in `unrescued`.
 9. A plan never signs with a credential that has an incident or a revocation.
 10. A step is recorded whole or not at all, even in a crash, and never changes an existing record.
+11. No file is signed, and no step is made, only for a skipped model.
+12. Each stranded pair of a model that isn't skipped gets the same release, or the same reason, as it
+    does without `skip`.
 
 ## Other rules
 - A signing made exactly at a cutoff or an expiry doesn't survive it.
@@ -52,10 +53,15 @@ These are the answers that the service gives until the owner says otherwise.
   a release that's no longer offered.
 - A model that has no release for one of its systems is reported as stranded there, with nothing to sign.
 - A plan's `signed_at` may be after its `at`. A revocation makes `with` unsafe even if it's in the future.
+- A skipped model never adds a system to a step, even if no more files would have to be signed for it.
+- A `skip` with a model that isn't recorded gets its 422 after any 400 or 404, and before `with` is checked.
 - A step has no `files` if earlier steps sign all that it needs. It still has to be recorded.
 - A plan only orders a file before the packages that are rebuilt with its copy. A package in an earlier
   step may keep the original, inside a file that isn't signed again.
 - A step is recorded as it's sent, whether or not it came from a plan, will install or has a safe credential.
+- If a step needs a copy and doesn't list its file, any file that's recorded under the copy's id is taken
+  for it. An earlier step may have been signed at another time, or recorded by hand.
+- A plan may list a file or a release whose id is too long for the suffix. Its step gets 400.
 - A step's refusals come in the order 400, 404, 422, 409. It gets 201 if it adds any record at all.
 - A copy's `contains` keeps the original's order. If the original has both a file in `after` and that file's
   copy, the new package has the copy once.
