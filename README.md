@@ -138,7 +138,12 @@ api POST /releases/1.0/reissue '{"suffix": "-r1", "systems": ["win11"],
 Each file is copied under its id plus the suffix, with that signing alone. A copy contains the copies of
 the files in its `after`, and the originals of the rest. The reply is a new release, `1.0-r1`, with the
 package's copy, the same models and those systems. The old release stays. Send the steps in order, and
-all with the same suffix.
+all with the same suffix. There are two limits:
+
+- Each plan needs a suffix that hasn't been used before. A file that's already recorded under a needed
+  copy's id is taken for that copy, so an old suffix can put an unrelated file in a package.
+- An id that's too long for the suffix has to be reissued by hand, with PUTs. An id has at most 100
+  characters, and a step that would make a longer one gets 400.
 
 | Status | When |
 |-|-|
