@@ -6,7 +6,7 @@ import ./meaning
 import ./records { Signing }
 import ./survival
 
-pub type Reason = no_release | not_accepted
+pub type Reason = no_release | not_accepted | skipped
 
 // A release is referred to by its position in the catalog.
 pub type Choice = rescued_by(Size) | unrescued(Reason)
@@ -27,6 +27,7 @@ pub spec fn is_right(
     :unrescued(:no_release) => meaning.has_no_release(state, need.model, need.system)
     :unrescued(:not_accepted) =>
       not is_accepted and not meaning.has_no_release(state, need.model, need.system)
+    :unrescued(:skipped) => false
   }
 }
 
@@ -67,6 +68,45 @@ data Prospect { newest: Map<Text, Size>, accepts_signing: Bool }
 fn Prospect.choose(self, model_id: Str) -> Choice {
   release = @newest.get(model_id) else return :unrescued(:no_release)
   if @accepts_signing { :rescued_by(release) } else { :unrescued(:not_accepted) }
+}
+
+// Chooses again for each pair that would be rescued, if its model is `skipped`. It still gets a
+// driver if a release that's kept for another model on its system is offered for it too.
+pub fn after_skipping(
+  catalog: Catalog,
+  take decided: List<(Need, Choice)>,
+  skipped: Set<Text>,
+) -> List<(Need, Choice)> {
+  if skipped.is_empty() { return decided }
+
+  newest = newest_kept(catalog, kept_in(decided, skipped))
+  decided.map(((need, choice)) => {
+    if not skipped.has(need.model) or choice is :unrescued(_) { return (need, choice) }
+    release = newest[need.system].get(need.model) else return (need, :unrescued(:skipped))
+    (need, :rescued_by(release))
+  })
+}
+
+// Returns each release and system that's chosen for a model which isn't skipped.
+fn kept_in(decided: [(Need, Choice)], skipped: Set<Text>) -> Set<(Size, Text)> {
+  var kept = Set<(Size, Text)>()
+  for (need, choice) in decided {
+    if choice is :rescued_by(at) and not skipped.has(need.model) { kept.add((at, need.system)) }
+  }
+
+  kept
+}
+
+// Returns the newest of the `kept` releases, by system and then by model.
+fn newest_kept(catalog: Catalog, kept: Set<(Size, Text)>) -> Map<Text, Map<Text, Size>> {
+  ranked = oldest_first(catalog)
+  var newest = Map<Text, Map<Text, Size>>()
+  for system_id, _ in catalog.systems {
+    candidates = ranked.filter(at => kept.has((at, system_id)))
+    newest[system_id] = newest_on(catalog, candidates, system_id)
+  }
+
+  newest
 }
 
 // Whether `newest` has the newest release that's offered for each model on this system.

@@ -1,13 +1,18 @@
 import ./meaning { Question }
-import ./records { Id, Model, System, Timestamp }
+import ./records { Id, Model, Release, System, Timestamp }
 import ./samples { add_file, add_release, base_state, day, signing, system }
 import ./state { State }
 
 // Describes each choice, for a cutoff of "old" on day 30.
-fn choices_for(state: State, new_signing: Signing = signing("new", 50)) -> List<Text> {
+fn choices_for(
+  state: State,
+  new_signing: Signing = signing("new", 50),
+  skipped: List<Text> = [],
+) -> List<Text> {
   catalog = Catalog.of(state)
   forecast = Forecast(catalog, Question { credential: "old", at: day(60) })
-  for_stranded(forecast, day(30), new_signing).map(((need, choice)) => match choice {
+  decided = for_stranded(forecast, day(30), new_signing)
+  after_skipping(catalog, decided, Set.of(skipped)).map(((need, choice)) => match choice {
     :rescued_by(at) =>
       "{need.model} {need.system}: {catalog.files[catalog.releases[at].package].id}"
     :unrescued(reason) => "{need.model} {need.system}: {reason.name}"
@@ -63,6 +68,13 @@ test "a pair with no release says so, even if its system wouldn't accept the sig
     "laser closed: not_accepted",
     "laser win: a",
   ]
+
+  expect choices_for(state, skipped: ["inkjet", "laser"]) == [
+    "inkjet closed: no_release",
+    "inkjet win: no_release",
+    "laser closed: not_accepted",
+    "laser win: skipped",
+  ]
 }
 
 test "the cutoff applies to a new signing by the same credential" {
@@ -70,4 +82,27 @@ test "the cutoff applies to a new signing by the same credential" {
   add_package(edit state, "a", [signing("old", 40)])
   expect choices_for(state, signing("old", 29)) == ["laser win: a"]
   expect choices_for(state, signing("old", 30)) == ["laser win: not_accepted"]
+}
+
+test "a skipped model gets the newest release that's kept for another model on its system" {
+  var state = base_state()
+  state.systems.put("mac", system())
+  state.models.put("laser", Model { name: "laser", systems: ["win", "mac"] })
+  add_package(edit state, "own", [signing("old", 50)])
+  for (package, on_day, other) in [("v1", 40, Id("copier")), ("v2", 45, Id("inkjet"))] {
+    add_file(edit state, package, [signing("old", on_day)])
+    state.models.put(other, Model { name: other, systems: ["win"] })
+    state.releases.put(package, Release {
+      package: Id(package),
+      models: ["laser", other],
+      systems: ["win", "mac"],
+    })
+  }
+
+  expect choices_for(state)[2..] == ["laser mac: v2", "laser win: own"]
+  expect choices_for(state, skipped: ["laser"])
+    == ["copier win: v1", "inkjet win: v2", "laser mac: skipped", "laser win: v2"]
+  expect choices_for(state, skipped: ["laser", "inkjet"])
+    == ["copier win: v1", "inkjet win: skipped", "laser mac: skipped", "laser win: v1"]
+  expect choices_for(state, skipped: ["laser", "inkjet", "copier"])[3] == "laser win: skipped"
 }
