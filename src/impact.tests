@@ -215,7 +215,7 @@ test "the rescue for each cutoff agrees with the model" (seed: u64) {
     signing = random_signing(edit rng)
     question = Question { credential: "old", at: day(8) }
     if state.credentials.get(signing.credential)?.revoked_from is not none {
-      expect rescue.plan(state, question, day(cutoff), signing) fails error.Error {
+      expect rescue.plan(state, question, day(cutoff), signing, Set()) fails error.Error {
         status: 409,
         ..,
       }
@@ -223,7 +223,7 @@ test "the rescue for each cutoff agrees with the model" (seed: u64) {
       continue
     }
 
-    var plan = rescue.plan(state, question, day(cutoff), signing)
+    var plan = rescue.plan(state, question, day(cutoff), signing, Set())
     files = plan.steps.flat_map(step => step.files)
     for at, planned in files {
       expect planned.after.all(id => files[..at].any(earlier => earlier.file == id))

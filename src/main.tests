@@ -917,6 +917,131 @@ test "when a copy is deleted just as a step needs it, only one of the two happen
   })
 }
 
+// Goes on from a recorded rescue. p-1 and q-1 share a file, and p-1 is for two models.
+fn record_models_to_skip() {
+  record_theft()
+  expect send_step("b-1", step_body("-r1", files_b)).status() == 201
+  expect send_step("a-2", step_body("-r1", files_a)).status() == 201
+
+  _ = put_file("ui.dll", "old", "2024-07-01")
+  for id in ["p.exe", "q.exe"] { _ = put_file(id, "old", "2024-07-01", ["ui.dll"]) }
+  for id in ["p1", "p2", "q"] { _ = put_model(id, ["win11"]) }
+  _ = put_release("p-1", "p.exe", ["p1", "p2"], ["win11"])
+  expect put_release("q-1", "q.exe", ["q"], ["win11"]).status() == 201
+}
+
+fn plan_skipping(ids: Str) -> Reply { plan_for("{rescue_query}&skip={ids}") }
+
+// The reply to `rescue_query` that has these steps, and these rows in `unrescued`.
+fn plan_of(steps: List<Text>, unrescued: List<Text>) -> Text {
+  `{"cutoff":"2024-01-01T00:00:00.000Z","at":"2027-01-01T00:00:00.000Z","incidents_not_covered":[],`
+    + `"steps":[`
+    + steps.join(",")
+    + `],"unrescued":[`
+    + unrescued.join(",")
+    + "]}"
+}
+
+fn skipped_on(system_id: Str, model: Str) -> Text {
+  json.object().put("model", model).put("system", system_id).put("reason", "skipped").finish()
+}
+
+const a_not_accepted = `{"model":"a","system":"win7","reason":"not_accepted"}`
+const d_no_release = `{"model":"d","system":"win11","reason":"no_release"}`
+
+const step_p =
+  `{"release":"p-1","rescues":[{"model":"p1","system":"win11"},{"model":"p2","system":"win11"}],`
+    + `"systems":["win11"],"files":[{"file":"ui.dll","after":[]},{"file":"p.exe","after":["ui.dll"]}]}`
+
+const step_q = `{"release":"q-1","rescues":[{"model":"q","system":"win11"}],`
+  + `"systems":["win11"],"files":[{"file":"q.exe","after":["ui.dll"]}]}`
+
+const step_q_alone = `{"release":"q-1","rescues":[{"model":"q","system":"win11"}],`
+  + `"systems":["win11"],"files":[{"file":"ui.dll","after":[]},{"file":"q.exe","after":["ui.dll"]}]}`
+
+test "a skipped model gets no step, and a file that's still needed moves to the next one" {
+  with_server(() => {
+    record_models_to_skip()
+    whole = plan_of([step_p, step_q], [a_not_accepted, d_no_release])
+    expect plan_for(rescue_query).body == whole
+
+    left: List<Text> = [
+      a_not_accepted,
+      d_no_release,
+      skipped_on("win11", "p1"),
+      skipped_on("win11", "p2"),
+    ]
+    for ids in ["p1,p2", "p2,p1", "p1%2Cp2"] {
+      expect plan_skipping(ids).body == plan_of([step_q_alone], left)
+    }
+
+    expect plan_skipping("p1,p2,q").body == plan_of([], left + [skipped_on("win11", "q")])
+    expect plan_skipping("a,c,d").body == whole
+    expect plan_for(rescue_query).body == whole
+  })
+}
+
+test "a file that only a skipped model needs isn't signed" {
+  with_server(() => {
+    record_models_to_skip()
+    query = rescue_query.replace("new", "legacy")
+    older = `{"release":"a-1","rescues":[{"model":"a","system":"win7"}],"systems":["win7"],`
+      + `"files":[{"file":"core.dll","after":[]},{"file":"a1.exe","after":["core.dll"]}]}`
+    expect plan_for(query).body == plan_of([step_p, older, step_q], [d_no_release])
+    expect plan_for("{query}&skip=a").body
+      == plan_of([step_p, step_q], [skipped_on("win7", "a"), d_no_release])
+  })
+}
+
+test "a skipped model that shares another's step is rescued by it" {
+  with_server(() => {
+    record_models_to_skip()
+    plan = plan_skipping("p1,q")
+    expect plan.body == plan_of([step_p], [a_not_accepted, d_no_release, skipped_on("win11", "q")])
+
+    expect send_step("p-1", step_body("-r3", plan.json_at("steps.0.files"))).status() == 201
+    expect plan_for(rescue_query).body == plan_of([step_q_alone], [a_not_accepted, d_no_release])
+  })
+}
+
+test "a plan that skips models can be recorded, and they can be rescued later" {
+  with_server(() => {
+    record_models_to_skip()
+    reply = send_step("q-1", step_body("-r3", plan_skipping("p1,p2").json_at("steps.0.files")))
+    expect reply.status() == 201 and reply.text_at("id") == "q-1-r3"
+    expect plan_for(rescue_query).body == plan_of([step_p], [a_not_accepted, d_no_release])
+  })
+}
+
+test "skip has to be 1 to 200 different models that are recorded" {
+  with_server(() => {
+    record_models_to_skip()
+    most = List.filled_by(200, number => "m{number}").join(",")
+    for (ids, status) in [
+      ("p1,nobody", 422),
+      ("P1", 422),
+      (most, 422),
+      ("{most},p1", 400),
+      ("", 400),
+      ("%20", 400),
+      ("p1,,p2", 400),
+      ("p1,", 400),
+      ("p1,%20p2", 400),
+      ("x".repeat(101), 400),
+      ("p1,p1", 400),
+      ("nobody,nobody", 400),
+      ("p1&skip=p2", 400),
+    ] {
+      reply = plan_skipping(ids)
+      expect reply.status() == status and reply.text_at("field") == "skip"
+    }
+
+    expect impact_of("skip=p1").status() == 400
+    expect reader().get("/credentials/nobody/rescue?{rescue_query}&skip=nobody").status() == 404
+    expect plan_for("{rescue_query.replace("new", "old")}&skip=nobody").status() == 422
+  })
+}
+
 data FileBody is Json { signings: Signings, contains: Ids }
 
 fn send_records(state: State) {
@@ -1005,9 +1130,11 @@ test "each report over HTTP is the proved answer" (
 
       plan = "rescue?with=spare&digest=sha256&authority=T1&signed_at={samples.day(signed_days[0])}"
       expect reader().get("{path}/{plan}&cutoff={cutoff}&at={question.at}").body
-        == json.encode(rescue.plan(state, question, cutoff, signing))
+        == json.encode(rescue.plan(state, question, cutoff, signing, Set()))
       expect reader().get("{path}/{plan}&at={question.at}").body
-        == json.encode(rescue.plan(state, question, recommended.cutoff, signing))
+        == json.encode(rescue.plan(state, question, recommended.cutoff, signing, Set()))
+      expect reader().get("{path}/{plan}&cutoff={cutoff}&at={question.at}&skip=m3,m1").body
+        == json.encode(rescue.plan(state, question, cutoff, signing, Set.of(["m1", "m3"])))
 
       for report in ["impact", "timeline", plan] {
         at = moment_at(reader().get("{path}/{report}"), "at")
@@ -1089,7 +1216,7 @@ test "a record takes just the times that a question does, and shows them as RFC 
   })
 }
 
-type ParamName = cutoff | at | signed_at | from | limit | other(Text)
+type ParamName = cutoff | at | signed_at | skip | from | limit | other(Text)
 data Param { name: ParamName, is_blank: Bool }
 type Params = List<Param> where it.size <= 3
 
@@ -1099,6 +1226,7 @@ fn Param.pair(self) -> (Text, Text) {
     :cutoff => ("cutoff", "2024-01-01T00:00:00.000Z")
     :at => ("at", "2031-01-01T00:00:00.000Z")
     :signed_at => ("signed_at", "2023-01-01")
+    :skip => ("skip", "a")
     :from => ("from", "")
     :limit => ("limit", "1")
     :other(text) => ("x{text.percent_encode()}", "1")
@@ -1119,7 +1247,7 @@ fn every_route() -> List<Route> {
     Route {
       method: "GET",
       path: "/credentials/a/rescue?with=spare&digest=md5&authority=a",
-      names: ["cutoff", "at", "signed_at"],
+      names: ["cutoff", "at", "signed_at", "skip"],
     },
     Route { method: "GET", path: "/credentials/a/timeline", names: ["at"] },
     Route {

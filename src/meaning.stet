@@ -175,6 +175,10 @@ pub spec fn is_safe_replacement(state: State, credential_id: Text) -> Bool {
     and every id: Text { state.incidents.row(id)?.credential != credential_id }
 }
 
+pub spec fn are_models(state: State, ids: Set<Text>) -> Bool {
+  every id in ids { state.models.row(id) is not none }
+}
+
 pub spec fn would_accept(
   state: State,
   system_id: Text,

@@ -28,7 +28,7 @@ test "once a plan is recorded, just its unrescued pairs are stranded, and no rec
   for cutoff in 0..=8 {
     signing = random_signing(edit rng)
     if before.credentials.get(signing.credential)?.revoked_from is not none { continue }
-    plan = rescue.plan(before, question, day(cutoff), signing)
+    plan = rescue.plan(before, question, day(cutoff), signing, Set())
 
     var state = copy before
     for is_first_time in [true, false] {

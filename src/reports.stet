@@ -109,6 +109,7 @@ data RescueProposal {
   signed_at: Text? = none,
   cutoff: Text? = none,
   at: Text? = none,
+  skip: Text? = none,
 }
 
 RescueProposal is http.Query {
@@ -121,6 +122,7 @@ fn show_rescue(_: SignedIn<Text>, request: Request, id: Id, proposal: RescueProp
   given_cutoff = read_time("cutoff", proposal.cutoff)
   given_at = read_time("at", proposal.at)
   signed_at = read_time("signed_at", proposal.signed_at) else now
+  skipped = read_skipped(proposal.skip)
   signing = Signing {
     credential: proposal.replacement,
     digest: proposal.digest,
@@ -129,8 +131,25 @@ fn show_rescue(_: SignedIn<Text>, request: Request, id: Id, proposal: RescueProp
 
   database.read(
     request,
-    state => http.json_of(200, rescue_of(state, id, given_cutoff, given_at, now, signing)),
+    state => http.json_of(200, rescue_of(state, id, given_cutoff, given_at, now, signing, skipped)),
   )
+}
+
+const max_skipped = 200
+
+// Reads the optional `skip`, which is model ids with commas between.
+fn read_skipped(given: Str?) -> Set<Text> {
+  text = given else return Set()
+  ids = text.split(',').map(id => Text(id))
+  skipped = Set.of(ids)
+  if ids.size > max_skipped or skipped.size < ids.size or ids.any(id => Id.of(id) is none) {
+    fail error.with_field(
+      error.bad_request("must be 1 to {max_skipped} model ids, with commas between and no repeats"),
+      "skip",
+    )
+  }
+
+  skipped
 }
 
 fn rescue_of(
@@ -140,21 +159,26 @@ fn rescue_of(
   given_at: Moment?,
   now: Moment,
   signing: Signing,
+  skipped: Set<Text>,
 ) -> Plan {
-  // It answers for the same times as an impact, and is otherwise refused only for its replacement.
+  // It answers for the same times as an impact, and is otherwise refused only for its replacement
+  // or for a skipped model that isn't recorded.
   claim if state.credentials.row(id) is some(credential) {
     cutoff = given_cutoff else cutoffs.recommend(state, id, credential).cutoff
     at = given_at else max(now, cutoff)
-    succeeds == (at >= cutoff and meaning.is_safe_replacement(state, signing.credential))
+    succeeds
+        == (at >= cutoff
+          and meaning.are_models(state, skipped)
+          and meaning.is_safe_replacement(state, signing.credential))
       and if succeeds {
-        result == rescue.plan(state, Question { credential: id, at }, cutoff, signing)
+        result == rescue.plan(state, Question { credential: id, at }, cutoff, signing, skipped)
       }
   } else {
     fails
   }
 
   (cutoff, at) = fill_in_times(state, id, given_cutoff, given_at, now)
-  rescue.plan(state, Question { credential: id, at }, cutoff, signing)
+  rescue.plan(state, Question { credential: id, at }, cutoff, signing, skipped)
 }
 
 data Viewpoint { at: Text? = none }

@@ -94,9 +94,18 @@ pub spec fn signs_rightly(steps: [Step], state: State, question: Question, cutof
     }
 }
 
-// Supposes that each of the plan's files is given `signing`.
-pub fn plan(state: State, question: Question, cutoff: Moment, signing: Signing) -> Plan {
-  claim succeeds == meaning.is_safe_replacement(state, signing.credential)
+// Supposes that each of the plan's files is given `signing`. Nothing is done for the sake of the
+// `skipped` models.
+pub fn plan(
+  state: State,
+  question: Question,
+  cutoff: Moment,
+  signing: Signing,
+  skipped: Set<Text>,
+) -> Plan {
+  claim succeeds
+    == (meaning.are_models(state, skipped)
+      and meaning.is_safe_replacement(state, signing.credential))
   claim if succeeds {
     result.cutoff == cutoff
       and result.at == question.at
@@ -107,11 +116,13 @@ pub fn plan(state: State, question: Question, cutoff: Moment, signing: Signing) 
   claim if succeeds { chooses_rightly(result, state, question, signing) }
   claim if succeeds { signs_rightly(result.steps, state, question, cutoff) }
 
+  if skipped.any(id => not state.models.has(id)) { fail replies.not_recorded("skip") }
   check_replacement(state, signing.credential)
 
   catalog = Catalog.of(state)
   forecast = Forecast(catalog, question)
-  decided = choices.for_stranded(forecast, cutoff, signing)
+  decided =
+    choices.after_skipping(catalog, choices.for_stranded(forecast, cutoff, signing), skipped)
   chosen = chosen_releases(catalog, decided)
   prove every it in chosen {
     every need in it.rescues {

@@ -26,7 +26,9 @@ pub NothingIgnored is http.Order<Text> {
 fn query_names(pattern: Str) -> List<Text> {
   match pattern {
     "/credentials/:id/impact" => ["cutoff", "at"]
-    "/credentials/:id/rescue" => ["with", "digest", "authority", "signed_at", "cutoff", "at"]
+    "/credentials/:id/rescue" => [
+      "with", "digest", "authority", "signed_at", "cutoff", "at", "skip",
+    ]
     "/credentials/:id/timeline" => ["at"]
     "/credentials" | "/systems" | "/files" | "/models" | "/releases" | "/incidents" => [
       "from", "limit",

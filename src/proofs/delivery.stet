@@ -47,6 +47,7 @@ pub proof fn recording_strands_just_the_unrescued(
   question: Question,
   cutoff: Moment,
   signing: Signing,
+  skipped: Set<Text>,
   suffix: Text,
   plan: Plan,
   calls: [Call],
@@ -54,7 +55,8 @@ pub proof fn recording_strands_just_the_unrescued(
   spec after = state_after(before, calls, calls.size)
 
   require before.is_whole()
-  require rescue.plan(before, question, cutoff, signing) returns found and identical(found, plan)
+  require rescue.plan(before, question, cutoff, signing, skipped) returns found
+    and identical(found, plan)
   require sends(calls, plan, signing, suffix), succeed(calls, plan, before)
 
   claim every model: Text, system: Text {
