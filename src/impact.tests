@@ -3,7 +3,7 @@
 import error
 import random
 import ./meaning { Question }
-import ./random_records { random_signing, random_state, system_ids }
+import ./random_records { random_signing, random_skip, random_state, system_ids }
 import ./records { File, Id, Release, Signing }
 import ./rescue { Step, Unrescued }
 import ./signing_order { PlannedFile }
@@ -147,10 +147,10 @@ fn World.package(self, release_id: Str) -> Text {
   (@state.releases.get(release_id) else panic("no such release")).package
 }
 
-fn World.newest_for(self, need: Need) -> Text? {
+fn World.newest_for(self, need: Need, is_candidate: fn(Text) -> Bool) -> Text? {
   var ranked = List<(Moment, Text)>()
   for (id, release) in @releases_on(Id(need.system)) {
-    if not release.models.has(Id(need.model)) { continue }
+    if not release.models.has(Id(need.model)) or not is_candidate(id) { continue }
     ranked.push((day(-999), id))
     for signing in @file(release.package).signings {
       if signing.timestamp is some(stamp) { ranked.push((stamp.time, id)) }
@@ -171,14 +171,23 @@ fn World.reached(self, id: Text, signed: [Text]) -> List<Text> {
 }
 
 // Each step's files are in order of id, since the ticket leaves part of their order open.
-fn World.rescue(self, signing: Signing) -> (List<Step>, List<Unrescued>) {
+fn World.rescue(self, signing: Signing, skipped: Set<Text>) -> (List<Step>, List<Unrescued>) {
+  wanted = @stranded().filter(need => not skipped.has(need.model))
   var rescued = List<(Text, Need)>(), unrescued = List<Unrescued>()
   for need in @stranded().sorted_by(need => "{need.model} {need.system}") {
     Need { model, system } = need
-    match @newest_for(need) {
-      none => unrescued.push(Unrescued { model, system, reason: :no_release })
-      some(id) if @accepts(system, signing) => rescued.push((id, need))
-      some(_) => unrescued.push(Unrescued { model, system, reason: :not_accepted })
+    reissued = @newest_for(need, id => {
+      wanted.any(other => other.system == system and @newest_for(other, _ => true) == id)
+    })
+
+    if @newest_for(need, _ => true) is none {
+      unrescued.push(Unrescued { model, system, reason: :no_release })
+    } else if not @accepts(system, signing) {
+      unrescued.push(Unrescued { model, system, reason: :not_accepted })
+    } else if reissued is some(id) {
+      rescued.push((id, need))
+    } else {
+      unrescued.push(Unrescued { model, system, reason: :skipped })
     }
   }
 
@@ -211,11 +220,13 @@ test "the rescue for each cutoff agrees with the model" (seed: u64) {
   set_time_limit(120s)
   state = random_state(seed)
   var rng = random.new(~seed)
+  may_skip = each(false, true)
   for cutoff in 0..=8 {
     signing = random_signing(edit rng)
+    skipped = if may_skip { random_skip(edit rng) } else { Set<Text>() }
     question = Question { credential: "old", at: day(8) }
     if state.credentials.get(signing.credential)?.revoked_from is not none {
-      expect rescue.plan(state, question, day(cutoff), signing, Set()) fails error.Error {
+      expect rescue.plan(state, question, day(cutoff), signing, skipped) fails error.Error {
         status: 409,
         ..,
       }
@@ -223,7 +234,7 @@ test "the rescue for each cutoff agrees with the model" (seed: u64) {
       continue
     }
 
-    var plan = rescue.plan(state, question, day(cutoff), signing, Set())
+    var plan = rescue.plan(state, question, day(cutoff), signing, skipped)
     files = plan.steps.flat_map(step => step.files)
     for at, planned in files {
       expect planned.after.all(id => files[..at].any(earlier => earlier.file == id))
@@ -231,6 +242,6 @@ test "the rescue for each cutoff agrees with the model" (seed: u64) {
 
     for edit step in plan.steps { step.files.sort_by(planned => planned.file[..]) }
     world = World { state: copy state, cutoff: day(cutoff), at: day(8) }
-    expect (plan.steps, plan.unrescued) == world.rescue(signing)
+    expect (plan.steps, plan.unrescued) == world.rescue(signing, skipped)
   }
 }

@@ -32,6 +32,10 @@ pub fn random_signing(edit rng: random.Rng) -> Signing {
   }
 }
 
+pub fn random_skip(edit rng: random.Rng) -> Set<Text> {
+  Set.of(some_of(edit rng, model_ids, 40).map(id => Text(id)))
+}
+
 pub fn random_state(seed: u64) -> State {
   var rng = random.new(seed), state = State {}
   for id in credential_ids {

@@ -2,7 +2,7 @@ import random
 import ./forecast { Need }
 import ./impact
 import ./meaning { Question }
-import ./random_records { random_signing, random_state }
+import ./random_records { random_signing, random_skip, random_state }
 import ./rescue { Step }
 import ./samples { day }
 
@@ -25,10 +25,12 @@ test "once a plan is recorded, just its unrescued pairs are stranded, and no rec
   before = random_state(seed)
   question = Question { credential: "old", at: day(8) }
   var rng = random.new(~seed)
+  may_skip = each(false, true)
   for cutoff in 0..=8 {
     signing = random_signing(edit rng)
     if before.credentials.get(signing.credential)?.revoked_from is not none { continue }
-    plan = rescue.plan(before, question, day(cutoff), signing, Set())
+    skipped = if may_skip { random_skip(edit rng) } else { Set<Text>() }
+    plan = rescue.plan(before, question, day(cutoff), signing, skipped)
 
     var state = copy before
     for is_first_time in [true, false] {
