@@ -1042,6 +1042,19 @@ test "skip has to be 1 to 200 different models that are recorded" {
   })
 }
 
+test "200 models with the longest ids can be skipped" {
+  with_server(() => {
+    record_theft()
+    ids = List.filled_by(200, number => number.zero_pad(100))
+    for id in ids { _ = put_model(id, ["win11"]) }
+    expect put_release("long", "c1.exe", ids, ["win11"]).status() == 201
+    expect plan_skipping(ids.join("%2C")).body == plan_of(
+      [step_b, step_a],
+      ids.map(id => skipped_on("win11", id)) + [a_not_accepted, d_no_release],
+    )
+  })
+}
+
 data FileBody is Json { signings: Signings, contains: Ids }
 
 fn send_records(state: State) {

@@ -106,8 +106,8 @@ def check_reports():
     assert sum(len(step["loses"]["stranded_models"]) for step in steps) == MODELS * SYSTEMS
 
 
-def plan_rescue():
-    return report(f"rescue?cutoff=2020-01-01&with={name('c', 1)}&digest=sha256&authority={issuer(49)}")
+def plan_rescue(more=""):
+    return report(f"rescue?{more}cutoff=2020-01-01&with={name('c', 1)}&digest=sha256&authority={issuer(49)}")
 
 
 def record_step(step, status):
@@ -132,6 +132,15 @@ def check_full_quotas():
             assert file["file"] not in signed and signed.issuperset(file["after"])
             signed.add(file["file"])
     assert len(signed) == LEAVES + len(plan["steps"])
+
+    # Each of these models has a step of its own. Model 99's release is also for models 100 to 148.
+    shorter = plan_rescue("skip=" + "%2C".join(name("m", n) for n in range(100, 300)) + "&")
+    assert len(shorter["steps"]) == len(plan["steps"]) - 200
+    assert shorter["unrescued"] == [
+        {"model": name("m", model), "system": name("s", system), "reason": "skipped"}
+        for model in range(149, 300)
+        for system in range(SYSTEMS)
+    ]
 
 
 def check_largest_step():
