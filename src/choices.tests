@@ -11,8 +11,7 @@ fn choices_for(
 ) -> List<Text> {
   catalog = Catalog.of(state)
   forecast = Forecast(catalog, Question { credential: "old", at: day(60) })
-  decided = for_stranded(forecast, day(30), new_signing)
-  after_skipping(catalog, decided, Set.of(skipped)).map(((need, choice)) => match choice {
+  decide(forecast, day(30), new_signing, Set.of(skipped)).map(((need, choice)) => match choice {
     :rescued_by(at) =>
       "{need.model} {need.system}: {catalog.files[catalog.releases[at].package].id}"
     :unrescued(reason) => "{need.model} {need.system}: {reason.name}"

@@ -12,6 +12,8 @@ import ./replies
 import ./signing_order { Goal, PlannedFile }
 import ./state { State }
 
+part proofs/rescue
+
 pub data Plan is Json {
   cutoff: Moment,
   at: Moment,
@@ -32,30 +34,51 @@ pub spec fn covers_stranded(plan: Plan, state: State, question: Question) -> Boo
   }
 }
 
+// Whether the step's new release will be offered for the model on the system.
+pub spec fn Step.serves(self, model_id: Text, system_id: Text, state: State) -> Bool {
+  @systems.has(system_id) and meaning.is_offered_for(state, @release, model_id, system_id)
+}
+
 // A pair is rescued by its newest release, if it has one and its system would accept the signing.
+// A skipped model's is rescued only by the newest of the steps that serve it anyway.
 pub spec fn chooses_rightly(
   plan: Plan,
   state: State,
   question: Question,
   signing: Signing,
+  skipped: Set<Text>,
 ) -> Bool {
   steps_are_right = every step in plan.steps {
     step.rescues.size > 0
       and (every id: Text {
         step.systems.has(id) == any need in step.rescues { need.system == id }
       })
+      and (every id in step.systems {
+        any need in step.rescues { need.system == id and not skipped.has(need.model) }
+      })
       and every need in step.rescues {
-        meaning.is_newest_for(state, step.release, need.model, need.system)
-          and meaning.would_accept(state, need.system, signing, question, plan.cutoff)
+        meaning.would_accept(state, need.system, signing, question, plan.cutoff)
+          and if skipped.has(need.model) {
+            step.serves(need.model, need.system, state) and every other in plan.steps {
+              if other.serves(need.model, need.system, state) {
+                meaning.is_as_new(state, step.release, other.release)
+              }
+            }
+          } else {
+            meaning.is_newest_for(state, step.release, need.model, need.system)
+          }
       }
   }
 
   steps_are_right and every row in plan.unrescued {
     if meaning.has_no_release(state, row.model, row.system) {
       row.reason == :no_release
-    } else {
+    } else if not meaning.would_accept(state, row.system, signing, question, plan.cutoff) {
       row.reason == :not_accepted
-        and not meaning.would_accept(state, row.system, signing, question, plan.cutoff)
+    } else {
+      row.reason == :skipped
+        and skipped.has(row.model)
+        and every step in plan.steps { not step.serves(row.model, row.system, state) }
     }
   }
 }
@@ -113,7 +136,7 @@ pub fn plan(
   }
 
   claim if succeeds { covers_stranded(result, state, question) }
-  claim if succeeds { chooses_rightly(result, state, question, signing) }
+  claim if succeeds { chooses_rightly(result, state, question, signing, skipped) }
   claim if succeeds { signs_rightly(result.steps, state, question, cutoff) }
 
   if skipped.any(id => not state.models.has(id)) { fail replies.not_recorded("skip") }
@@ -121,35 +144,23 @@ pub fn plan(
 
   catalog = Catalog.of(state)
   forecast = Forecast(catalog, question)
-  decided =
-    choices.after_skipping(catalog, choices.for_stranded(forecast, cutoff, signing), skipped)
+  decided = choices.decide(forecast, cutoff, signing, skipped)
   chosen = chosen_releases(catalog, decided)
-  prove every it in chosen {
-    every need in it.rescues {
-      meaning.is_newest_for(state, it.release, need.model, need.system)
-        and meaning.would_accept(state, need.system, signing, question, cutoff)
-    }
-  }
-
-  Plan {
+  found = Plan {
     cutoff,
     at: question.at,
     incidents_not_covered: cutoffs.incidents_not_covered(state, question.credential, cutoff),
     steps: steps_for(forecast, cutoff, chosen),
     unrescued: unrescued_in(decided),
   }
+
+  proof covers_the_decided(found, forecast, decided, chosen)
+  proof follows_the_choices(found, forecast, signing, skipped, decided, chosen)
+  found
 }
 
 fn unrescued_in(decided: [(Need, Choice)]) -> List<Unrescued> {
-  claim every row in result {
-    decided.has((Need { model: row.model, system: row.system }, :unrescued(row.reason)))
-  }
-
-  claim every (need, choice) in decided {
-    if choice is :unrescued(_) {
-      any row in result { row.model == need.model and row.system == need.system }
-    }
-  }
+  claim lists_unrescued(result, decided)
 
   decided.filter_map(((need, choice)) => {
     :unrescued(reason) = choice else return none
@@ -174,19 +185,7 @@ data Chosen { release: Text, package: Size, rescues: List<Need> }
 
 // Returns the releases that rescue something, in the order of their steps.
 fn chosen_releases(catalog: Catalog, decided: [(Need, Choice)]) -> List<Chosen> {
-  claim every it in result {
-    it.rescues.size > 0 and any at, release in catalog.releases {
-      release.id == it.release
-        and release.package == it.package
-        and every need in it.rescues { decided.has((need, :rescued_by(Size(at)))) }
-    }
-  }
-
-  claim every (need, choice) in decided {
-    if choice is :rescued_by(_) {
-      any it in result { it.rescues.has(need) }
-    }
-  }
+  claim groups_rescued(result, catalog, decided)
 
   var chosen = catalog.releases.map(release => Chosen {
     release: release.id,
@@ -224,14 +223,7 @@ fn steps_for(forecast: Forecast, cutoff: Moment, chosen: [Chosen]) -> List<Step>
       and every need in it.rescues { forecast.catalog.systems.has(need.system) }
   }
 
-  claim result.size == chosen.size and every number, step in result {
-    step.release == chosen[number].release
-      and step.rescues == chosen[number].rescues
-      and every id: Text {
-        step.systems.has(id) == any need in step.rescues { need.system == id }
-      }
-  }
-
+  claim has_step_for_each(result, chosen)
   claim signs_rightly(result, state, forecast.question, cutoff)
 
   goals = chosen.map(it => Goal { package: it.package, systems: systems_of(it.rescues) })

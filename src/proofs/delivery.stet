@@ -65,7 +65,7 @@ pub proof fn recording_strands_just_the_unrescued(
   }
 
   earlier_steps_stay(before, plan, calls, calls.size)
-  just_the_unrescued(Rescue { before, after, question, signing, suffix, plan, calls })
+  just_the_unrescued(Rescue { before, after, question, signing, skipped, suffix, plan, calls })
 }
 
 // Whether `after` has the first `count` steps, and no other new release.
@@ -120,6 +120,7 @@ spec data Rescue {
   after: State,
   question: Question,
   signing: Signing,
+  skipped: Set<Text>,
   suffix: Text,
   plan: Plan,
   calls: List<Call>,
@@ -129,7 +130,7 @@ spec data Rescue {
 spec fn Rescue.is_done(self) -> Bool {
   @before.is_whole()
     and rescue.covers_stranded(@plan, @before, @question)
-    and rescue.chooses_rightly(@plan, @before, @question, @signing)
+    and rescue.chooses_rightly(@plan, @before, @question, @signing, @skipped)
     and rescue.signs_rightly(@plan.steps, @before, @question, @plan.cutoff)
     and sends(@calls, @plan, @signing, @suffix)
     and has_steps(@before, @after, @plan, @calls, @calls.size)
@@ -243,7 +244,7 @@ proof fn rescued_pairs_have_drivers(done: Rescue, number: Size, need: Need) {
   copies_install(done, step, need.system, original.package, release.package)
 }
 
-// A new release is only for its original's models, on systems that accept the signing.
+// A new release is only for its original's models, on its step's systems, which accept the signing.
 proof fn new_releases_skip_the_unrescued(done: Rescue, number: Size, model: Text, system: Text) {
   require done.is_done(), number < done.plan.steps.size
   require meaning.is_offered_for(done.after, done.calls[number].id, model, system)
