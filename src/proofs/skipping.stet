@@ -1,0 +1,111 @@
+// What skipping models can't do to a plan. These follow from the claims of `rescue.plan`, and none
+// of it runs.
+import ../forecast { Need }
+import ../meaning { Question }
+import ../records { Signing }
+import ../rescue { Plan, Unrescued }
+import ../signing_order
+import ../state { State }
+
+// Whether the model isn't skipped, is stranded on the system, and has this as its newest release.
+spec fn waits_for(
+  need: Need,
+  release_id: Text,
+  state: State,
+  question: Question,
+  cutoff: Moment,
+  skipped: Set<Text>,
+) -> Bool {
+  not skipped.has(need.model)
+    and meaning.is_stranded(state, need.model, need.system, question, cutoff)
+    and meaning.is_newest_for(state, release_id, need.model, need.system)
+}
+
+pub proof fn nothing_is_just_for_a_skipped_model(
+  state: State,
+  question: Question,
+  cutoff: Moment,
+  signing: Signing,
+  skipped: Set<Text>,
+  plan: Plan,
+) {
+  require rescue.plan(state, question, cutoff, signing, skipped) returns found
+    and identical(found, plan)
+
+  claim every step in plan.steps {
+    any need in step.rescues {
+      waits_for(need, step.release, state, question, cutoff, skipped)
+    }
+  }
+
+  claim every file_id: Text {
+    if signing_order.is_signed(rescue.files_by_step(plan.steps), file_id) {
+      any step in plan.steps {
+        state.releases.row(step.release) is some(release)
+          and meaning.is_within(state, file_id, release.package)
+          and any need in step.rescues {
+            waits_for(need, step.release, state, question, cutoff, skipped)
+              and not meaning.installs(state, need.system, file_id, question, cutoff)
+          }
+      }
+    }
+  }
+
+  prove every step in plan.steps { step.systems.has(step.rescues[0].system) }
+  prove every step in plan.steps {
+    every need in step.rescues {
+      if not skipped.has(need.model) {
+        waits_for(need, step.release, state, question, cutoff, skipped)
+      }
+    }
+  }
+
+  prove every step in plan.steps {
+    every id in step.systems {
+      any need in step.rescues {
+        need.system == id and waits_for(need, step.release, state, question, cutoff, skipped)
+      }
+    }
+  }
+}
+
+spec fn rescues_by(plan: Plan, need: Need, release_id: Text) -> Bool {
+  any step in plan.steps { step.release == release_id and step.rescues.has(need) }
+}
+
+pub proof fn other_models_are_unaffected(
+  state: State,
+  question: Question,
+  cutoff: Moment,
+  signing: Signing,
+  skipped: Set<Text>,
+  plan: Plan,
+  whole: Plan,
+) {
+  require rescue.plan(state, question, cutoff, signing, skipped) returns found
+    and identical(found, plan)
+  require rescue.plan(state, question, cutoff, signing, Set()) returns found
+    and identical(found, whole)
+
+  claim every need: Need, release_id: Text {
+    if not skipped.has(need.model) {
+      rescues_by(plan, need, release_id) == rescues_by(whole, need, release_id)
+    }
+  }
+
+  claim every row: Unrescued {
+    if not skipped.has(row.model) { plan.unrescued.has(row) == whole.unrescued.has(row) }
+  } by {
+    need = Need { model: row.model, system: row.system }
+    prove meaning.is_stranded(state, need.model, need.system, question, cutoff)
+      == ((any step in plan.steps { step.rescues.has(need) })
+        or any it in plan.unrescued { it.model == need.model and it.system == need.system })
+    prove meaning.is_stranded(state, need.model, need.system, question, cutoff)
+      == ((any step in whole.steps { step.rescues.has(need) })
+        or any it in whole.unrescued { it.model == need.model and it.system == need.system })
+  }
+
+  prove every a: Text, b: Text {
+    if meaning.is_as_new(state, a, b) and meaning.is_as_new(state, b, a) { a == b }
+  }
+}
