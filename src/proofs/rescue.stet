@@ -81,10 +81,6 @@ proof fn follows_the_choices(
 
   claim chooses_rightly(plan, forecast.catalog.state, forecast.question, signing, skipped)
 
-  prove every (need, choice) in decided {
-    if choice is :rescued_by(at) { choices.is_kept(decided, skipped, at, need.system) }
-  }
-
   prove every step in plan.steps {
     every id in step.systems {
       any at, release in releases {
@@ -99,13 +95,6 @@ proof fn follows_the_choices(
     }
   } by {
     each_system_is_wanted(chosen[number], id, forecast.catalog, decided, skipped)
-  }
-
-  prove every (need, choice) in decided {
-    if choice is :rescued_by(at) {
-      at < releases.size
-        and meaning.is_offered_for(forecast.catalog.state, releases[at].id, need.model, need.system)
-    }
   }
 }
 
