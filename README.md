@@ -84,7 +84,7 @@ which means its start in UTC. In a URL, write a time's `+` as `%2B`.
 | `coverage` | The files that it has signed, and the releases and models that have them inside |
 | `recommendation` | The latest safe `cutoff`, and its `basis`: `expiry`, `revocation` or an `incident` |
 | `impact?cutoff=…&at=…` | As above. `cutoff` defaults to the recommended one, and `at` to now or the cutoff, whichever is later. A cutoff is unsafe if it has `incidents_not_covered` |
-| `rescue?with=…&digest=…&authority=…` | A plan, as under Rescues. It also takes `signed_at`, and an impact's `cutoff` and `at` |
+| `rescue?with=…&digest=…&authority=…` | A plan, as under Rescues. It also takes `signed_at`, `skip`, and an impact's `cutoff` and `at` |
 | `timeline?at=…` | Every cutoff up to `at`, which defaults to now. A cutoff loses what's in `regardless`, and in each of the `steps` at or after it. For a cutoff after `at`, even the `recommended` one, ask again with a later `at` |
 
 With the quotas for systems, files, models and releases full, an impact took about 2.5 s and the server
@@ -126,6 +126,16 @@ api GET '/credentials/2020/rescue?with=2027&digest=sha256&authority=Clock%20Co&s
 - The plan signs each file that is, or is inside, a step's package and doesn't install on one of that
   step's systems. `after` has the plan's files that are directly inside it. A file is in the first step
   whose package is that file or reaches it through `after`, and follows everything in its `after`.
+
+To leave some models for later, add `skip`, with 1 to 200 of their ids, as in `&skip=laser-7,laser-8`. A
+blank list, a malformed or repeated id, or too many gets 400, and a model that isn't recorded gets 422.
+Nothing is remembered for the next question.
+
+- The steps, their systems and their files are chosen for the other models alone. A file that's still
+  needed goes in the first remaining step that reaches it.
+- A skipped model's pair is `unrescued` as `skipped`, unless `no_release` or `not_accepted` applies.
+- But it gets a driver anyway if a remaining step has its system, and a release that's offered for it.
+  It's then in the `rescues` of the newest such release's step, and isn't `unrescued`.
 
 Once a step's files are signed, an editor sends its `systems` and `files`, with the real signing:
 
@@ -177,17 +187,21 @@ Proved of the answers, for any stored records. src/meaning.stet defines the term
   latest step first. A cutoff after `at` may lose more once it takes effect.
 - `coverage` has exactly the files, releases and models that the credential vouches for.
 - A plan has exactly the stranded pairs. Each is rescued by its newest release, or has the right reason
-  why not. Its files, their `after` and their steps are as described under Rescues, and none comes twice
-  or before anything in its `after`. Its `cutoff`, `at` and `incidents_not_covered` are an impact's.
+  why not. A skipped model's is rescued just when a remaining step serves it anyway. The plan's files,
+  their `after` and their steps are as described under Rescues, and none comes twice or before anything in
+  its `after`. Its `cutoff`, `at` and `incidents_not_covered` are an impact's.
+- Each step, and each file that's signed, is needed by a stranded model that isn't skipped. Each pair of
+  such a model gets the same release, or the same reason, as it does without `skip`.
 - A plan never signs with a credential that has an incident or a revocation. It's refused only for that,
-  for a `with` that isn't recorded, or where an impact would be.
+  for a `with` or a skipped model that isn't recorded, or where an impact would be.
 
 Proved of recording a step:
 - It never changes an existing record. If it's accepted, its copies and its release are as described
   under Rescues, and it adds nothing else.
 - If each of a plan's steps is accepted in order, with the plan's signing, one suffix and no other change
-  meanwhile, the same cutoff and `at` then strand exactly the pairs in `unrescued`. That a plan's steps are
-  accepted under an unused suffix, which other steps are refused, and each status are only tested.
+  meanwhile, the same cutoff and `at` then strand exactly the pairs in `unrescued`, with or without `skip`.
+  That a plan's steps are accepted under an unused suffix, which other steps are refused, and each status
+  are only tested.
 
 Proved of every route:
 - It needs a sign-in, except for /healthz, and it needs an editor if it writes.
