@@ -175,8 +175,8 @@ Proved of the answers, for any stored records. src/meaning.stet defines the term
 - With a credential revoked from its recommended cutoff, no system accepts any of its recorded
   unauthorized signings, at any time after the signing was reported. That cutoff is the earliest of the
   expiry, a recorded revocation and the incidents' times.
-- `incidents_not_covered` has exactly the incidents that a cutoff comes too late for. An unauthorized
-  signing that it leaves out is shut out in the same way, and it's empty for the recommended cutoff.
+- `incidents_not_covered` has exactly the credential's incidents that a cutoff comes too late for, so it's
+  empty for the recommended cutoff. Any other unauthorized signing by it is shut out in the same way.
 - An impact has exactly the stranded models and the broken releases, each marked with whether it works
   today. Its `cutoff` and `at` default as described, and a well-formed question is refused only if the
   credential is missing or `at` is before the cutoff.
@@ -186,22 +186,29 @@ Proved of the answers, for any stored records. src/meaning.stet defines the term
 - For every cutoff, the timeline shows exactly the models and releases that are lost at the time `at`,
   latest step first. A cutoff after `at` may lose more once it takes effect.
 - `coverage` has exactly the files, releases and models that the credential vouches for.
-- A plan has exactly the stranded pairs. Each is rescued by its newest release, or has the right reason
-  why not. A skipped model's is rescued just when a remaining step serves it anyway. The plan's files,
-  their `after` and their steps are as described under Rescues, and none comes twice or before anything in
-  its `after`. Its `cutoff`, `at` and `incidents_not_covered` are an impact's.
-- Each step, and each file that's signed, is needed by a stranded model that isn't skipped. Each pair of
-  such a model gets the same release, or the same reason, as it does without `skip`.
-- A plan never signs with a credential that has an incident or a revocation. It's refused only for that,
-  for a `with` or a skipped model that isn't recorded, or where an impact would be.
+- A plan has exactly the stranded pairs of model and system. Its `cutoff`, `at` and
+  `incidents_not_covered` are an impact's.
+- Each pair is rescued by its newest release, as defined under Rescues, or has the right reason why not.
+  A skipped model is the exception: it's rescued only where another model's step serves it too, which may
+  be with an older release.
+- A plan signs exactly the files described under Rescues, each once, in the first step that reaches it,
+  and later than everything in its `after`.
+- Each step, and each file that's signed, is needed by a stranded model that isn't skipped. Such a model
+  gets the same release on each system, or the same reason, as it does without `skip`.
+- A plan never signs with a credential that has an incident or a revocation. A well-formed question is
+  refused only for that, for a `with` or a skipped model that isn't recorded, or where an impact would be.
 
 Proved of recording a step:
 - It never changes an existing record. If it's accepted, its copies and its release are as described
   under Rescues, and it adds nothing else.
-- If each of a plan's steps is accepted in order, with the plan's signing, one suffix and no other change
-  meanwhile, the same cutoff and `at` then strand exactly the pairs in `unrescued`, with or without `skip`.
-  That a plan's steps are accepted under an unused suffix, which other steps are refused, and each status
-  are only tested.
+- Once all of a plan's steps are accepted, the same cutoff and `at` strand exactly the pairs in
+  `unrescued`, with or without `skip`. The steps have to be sent in order, with one suffix, no other change
+  meanwhile, and the very signing that the plan supposed, down to its time.
+
+Which steps are accepted, and with what status, is only tested. Even under an unused suffix, a plan's step
+is refused if a new id is taken or too long, or a quota is full. A step isn't checked against a plan, so it's
+accepted even if its credential has an incident or it won't install. If the real signing differs from the
+plan's, ask for the impact again.
 
 Proved of every route:
 - It needs a sign-in, except for /healthz, and it needs an editor if it writes.
@@ -210,16 +217,19 @@ Proved of every route:
   That only a DELETE does so, and that a credential's PUT keeps its revocation, are only tested.
 
 Where the proofs stop:
+- They're about the records. They take every system to honor a revocation, and no timestamp to be backdated.
+- An answer supposes a cutoff for one credential. Another's incidents don't count until its revocation is
+  recorded, so a model that isn't stranded may still depend on a stolen credential.
 - They take the word of Stet's store and server libraries for what those do.
-- The ones about answers run from the stored rows to the value that's written as JSON. Saving what was
-  sent, reading a question from its URL, and writing the JSON are only tested. One test sends generated
-  records over HTTP and compares each reply with the proved answer, and another compares PUTs and
-  DELETEs with a plain map. Two more check that a route refuses a query that it wouldn't read, and a
-  time that it couldn't write as RFC 3339.
+- Saving what was sent, reading a question from its URL, and writing an answer as JSON are only tested.
+  One test sends generated records over HTTP and compares each reply with the proved answer, and another
+  compares PUTs and DELETEs with a plain map. Two more check that a route refuses a query that it wouldn't
+  read, and a time that it couldn't write as RFC 3339.
 - They don't show that a request gets an answer, without a panic or running out of time or memory. That's
   tested by generated requests, and with the quotas full.
-- Apart from the repair list, a plan's files and the timeline's steps, a list's order and its having no
-  repeats are only tested. That includes a plan's having each pair and each release just once.
+- Only three lists are proved to be in order and free of repeats: the repair list, a plan's files and the
+  timeline's steps. The rest are only tested, including which of a plan's steps comes first, and that it
+  has each pair and each release just once.
 
 Checked at run time: the quotas, and on every report, that each file comes after those inside it and
 that the files and credentials it reads exist. If not, the request fails.
