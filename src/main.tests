@@ -1055,6 +1055,101 @@ test "200 models with the longest ids can be skipped" {
   })
 }
 
+fn suspect_theft(id: Str, stolen: Str, since: Str) {
+  evidence = json.object().put("kind", "suspected_theft").put("since", "{since}T00:00:00Z")
+  report = json.object().put("credential", stolen).object("evidence", evidence)
+  put_new("/incidents/{id}", report.finish())
+}
+
+fn signing_on(day: Str, signer: Str) -> Text {
+  `{"credential":"` + signer + `","digest":"sha256","timestamp":` + timestamp_on(day) + "}"
+}
+
+// Goes on from a plan that skipped p1 and p2. Both "x" and "y" signed m's only driver, and "x" was
+// stolen before that.
+fn record_twice_signed_driver() {
+  record_models_to_skip()
+  expect send_step("q-1", step_body("-r3", plan_skipping("p1,p2").json_at("steps.0.files")))
+      .status()
+    == 201
+  _ = put_file("e.exe", "legacy", none)
+  _ = put_model("e", ["win11"])
+  _ = put_release("e-1", "e.exe", ["e"], ["win11"])
+
+  for id in ["x", "y", "spare"] {
+    put_new("/credentials/{id}", credential.replace("Root CA", "CA").replace("2030", "2090"))
+  }
+
+  both = ["x", "y"].map(signer => signing_on("2025-01-01", signer))
+  put_new("/files/m.exe", `{"signings":[` + both.join(",") + "]}")
+  _ = put_model("m", ["win11"])
+  _ = put_release("m-1", "m.exe", ["m"], ["win11"])
+  suspect_theft("x-theft", "x", "2024-06-01")
+}
+
+fn report_on(id: Str, report: Str) -> Reply {
+  query = if report == "rescue" { rescue_query } else { "at=2027-01-01" }
+  reader().get("/credentials/{id}/{report}?{query}")
+}
+
+// Returns some fields of each item in one of the reply's lists, with spaces between.
+fn rows_of(reply: Reply, list: Str, fields: List<Text>) -> List<Text> {
+  List.filled_by(reply.int_at("{list}.size"), at => {
+    fields.map(field => reply.json_at("{list}.{at}.{field}").replace(`"`, "")).join(" ")
+  })
+}
+
+// Reissues a release whose package has nothing inside, as signed on 2026-01-01.
+fn reissue_by(signer: Str, release: Str, package: Str) -> Reply {
+  body = step_body("-r4", `[{"file":"` + package + `","after":[]}]`)
+  send_step(release, body.replace(`"new"`, json.quote(signer)))
+}
+
+const old_cutoff = `{"credential":"old","cutoff":"2024-01-01T00:00:00.000Z"}`
+const y_cutoff = `{"credential":"y","cutoff":"2024-09-01T00:00:00.000Z"}`
+
+test "with both of a driver's credentials stolen, each impact strands its model" {
+  with_server(() => {
+    record_twice_signed_driver()
+    one_theft = report_on("x", "impact")
+    expect not rows_of(one_theft, "stranded_models", ["model"]).has("m")
+
+    suspect_theft("y-theft", "y", "2024-09-01")
+    for id in ["x", "y"] {
+      reply = report_on(id, "impact")
+      expect rows_of(reply, "stranded_models", ["model", "system", "has_driver_today"])
+        == ["d win11 false", "m win11 true", "p1 win11 true", "p2 win11 true", "a win7 true"]
+      expect rows_of(reply, "repairs", ["file"]).has("m.exe")
+      expect reply.json_at("incidents_not_covered") == "[]"
+    }
+
+    expect one_theft.json_at("other_cutoffs") == "[{old_cutoff}]"
+    expect report_on("x", "impact").json_at("other_cutoffs") == "[{old_cutoff},{y_cutoff}]"
+    expect rows_of(report_on("y", "impact"), "other_cutoffs", ["credential"]) == ["old", "x"]
+  })
+}
+
+test "a timeline and a plan count the other thefts too, even after a step by a stolen credential" {
+  with_server(() => {
+    record_twice_signed_driver()
+    suspect_theft("y-theft", "y", "2024-09-01")
+    losses = report_on("x", "timeline")
+    expect rows_of(losses, "regardless.stranded_models", ["model"]) == ["d", "p1", "p2", "a"]
+    expect rows_of(losses, "steps", ["cutoff"]) == ["2025-01-01T00:00:00.000Z"]
+    expect rows_of(losses, "steps.0.loses.stranded_models", ["model"]) == ["m"]
+    expect rows_of(losses, "steps.0.loses.broken_releases", ["release"]) == ["m-1"]
+
+    plan = report_on("x", "rescue")
+    expect rows_of(plan, "steps", ["release"]) == ["p-1", "m-1"]
+    for reply in [losses, plan] {
+      expect reply.json_at("other_cutoffs") == "[{old_cutoff},{y_cutoff}]"
+    }
+
+    expect reissue_by("y", "m-1", "m.exe").status() == 201
+    expect rows_of(report_on("x", "impact"), "stranded_models", ["model"]).has("m")
+  })
+}
+
 data FileBody is Json { signings: Signings, contains: Ids }
 
 fn send_records(state: State) {
