@@ -67,6 +67,27 @@ pub fn recommend(state: State, credential_id: Str, credential: Credential) -> Re
   best
 }
 
+// Whether the credential has an incident, and this is its recommended cutoff.
+pub spec fn is_theft_cutoff(state: State, credential_id: Text, cutoff: Moment) -> Bool {
+  opaque
+  credential = state.credentials.row(credential_id) else return false
+  is_safe = cutoff <= credential.expires_at
+    and (if credential.revoked_from is some(revoked) { cutoff <= revoked })
+    and every id: Text {
+      if state.incidents.row(id) is some(incident) and incident.credential == credential_id {
+        cutoff <= latest_safe_cutoff(incident)
+      }
+    }
+
+  is_safe and any id: Text {
+    state.incidents.row(id) is some(incident)
+      and incident.credential == credential_id
+      and (cutoff == latest_safe_cutoff(incident)
+        or cutoff == credential.expires_at
+        or credential.revoked_from == cutoff)
+  }
+}
+
 // Returns the ids of the incidents that a proposed cutoff comes too late for. A recorded revocation
 // that's earlier than the proposal stays in force.
 pub fn incidents_not_covered(state: State, credential_id: Str, proposed: Moment) -> List<Text> {

@@ -19,9 +19,9 @@ pub data Impact is Json {
 pub data StrandedModel { model: Text, system: Text, has_driver_today: Bool }
 pub data BrokenRelease { release: Text, system: Text, installs_today: Bool }
 
-// "Today" is `now`, with the credential left as it is.
+// "Today" is `now`, with just the revocations that are recorded.
 pub fn assess(state: State, question: Question, cutoff: Moment, now: Moment) -> Impact {
-  spec as_of_today = Question { ..question, at: now }
+  spec as_of_today = Question { ..question, at: now, revokes_others: false }
   claim result.cutoff == cutoff and result.at == question.at
   claim cutoffs.warns_rightly(result.incidents_not_covered, state, question.credential, cutoff)
 

@@ -10,8 +10,26 @@ import ./signing_order { PlannedFile }
 import ./samples { day }
 import ./timeline
 
-// The records at the time `at`, with "old" revoked from `cutoff`.
+// The records at the time `at`, with "old" revoked from `cutoff`, and each other credential that
+// has an incident from its recommended cutoff. With no `cutoff`, just the recorded revocations
+// count.
 type World { state: State, cutoff: Moment?, at: Moment }
+
+// The credential's recommended cutoff, if it has an incident.
+fn World.theft_cutoff(self, id: Str) -> Moment? {
+  var times = List<Moment>()
+  for incident in @state.incidents.all().values() {
+    if incident.credential != id { continue }
+    times.push(incident.reported_at)
+    match incident.evidence {
+      :suspected_theft(theft) => times.push(theft.since)
+      :unauthorized_signing(known) => if known.timestamp is some(stamp) { times.push(stamp.time) }
+    }
+  }
+
+  credential = @state.credentials.get(id) else panic("no such credential")
+  [try times.min(), credential.expires_at, credential.revoked_from else day(999)].min()
+}
 
 fn World.accepts(self, system_id: Str, signing: Signing) -> Bool {
   system = @state.systems.get(system_id) else panic("no such system")
@@ -24,7 +42,11 @@ fn World.accepts(self, system_id: Str, signing: Signing) -> Bool {
   ends = [
     some(credential.expires_at),
     credential.revoked_from,
-    if signing.credential == "old" { @cutoff } else { none },
+    if signing.credential == "old" or @cutoff is none {
+      @cutoff
+    } else {
+      @theft_cutoff(signing.credential)
+    },
   ]
   is_listed = system.accepts.any(row => {
     (row.issuer, row.digest) == (credential.issuer, signing.digest)
@@ -225,7 +247,9 @@ test "the rescue for each cutoff agrees with the model" (seed: u64) {
     signing = random_signing(edit rng)
     skipped = if may_skip { random_skip(edit rng) } else { Set<Text>() }
     question = Question { credential: "old", at: day(8) }
-    if state.credentials.get(signing.credential)?.revoked_from is not none {
+    world = World { state: copy state, cutoff: day(cutoff), at: day(8) }
+    if state.credentials.get(signing.credential)?.revoked_from is not none
+        or world.theft_cutoff(signing.credential) is not none {
       expect rescue.plan(state, question, day(cutoff), signing, skipped) fails error.Error {
         status: 409,
         ..,
@@ -241,7 +265,6 @@ test "the rescue for each cutoff agrees with the model" (seed: u64) {
     }
 
     for edit step in plan.steps { step.files.sort_by(planned => planned.file[..]) }
-    world = World { state: copy state, cutoff: day(cutoff), at: day(8) }
     expect (plan.steps, plan.unrescued) == world.rescue(signing, skipped)
   }
 }

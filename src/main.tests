@@ -11,7 +11,7 @@ import ./coverage
 import ./cutoffs
 import ./impact
 import ./meaning { Question }
-import ./random_records { credential_ids, file_ids, random_state }
+import ./random_records { credential_ids, file_ids, random_state_without_incidents }
 import ./records {
   Credential, Evidence, Id, Ids, Incident, Signing, Signings, Timestamp, UnauthorizedSigning,
 }
@@ -1200,11 +1200,11 @@ type Day = Int where 0 <= it <= 8
 test "each report over HTTP is the proved answer" (
   seed: u64,
   cutoff_day: Day,
-  signed_days: [Day; 2],
+  signed_days: [Day; 3],
 ) {
   set_time_limit(120s)
   with_server(() => {
-    var state = random_state(seed)
+    var state = random_state_without_incidents(seed)
     spare = Credential { issuer: "new", valid_from: samples.day(1), expires_at: samples.day(8) }
     state.credentials.put("spare", spare)
     send_records(state)

@@ -1,13 +1,15 @@
 // What the answers have to mean. These terms are worded on the stored records and their ids, and
 // know nothing of the catalog or of how an answer is worked out.
 import ./acceptance { after_revoking }
+import ./cutoffs
 import ./records { Signing, System, names }
 import ./state { State }
 
 part proofs/meaning
 
-// What installs at the time `at`, if this credential is revoked?
-pub data Question { credential: Text, at: Moment }
+// What installs at the time `at`, if this credential is revoked? With `revokes_others`, so is every
+// other one that has an incident.
+pub data Question { credential: Text, at: Moment, revokes_others: Bool = true }
 
 // ## Files inside packages
 
@@ -51,6 +53,13 @@ pub spec fn is_valid(
   credential = state.credentials.row(signing.credential) else return false
   applied = if signing.credential == question.credential { cutoff } else { none }
   acceptance.accepts(system, after_revoking(credential, applied), signing, question.at)
+    and if question.revokes_others and signing.credential != question.credential {
+      every supposed: Moment {
+        if cutoffs.is_theft_cutoff(state, signing.credential, supposed) {
+          acceptance.accepts(system, after_revoking(credential, supposed), signing, question.at)
+        }
+      }
+    }
 }
 
 // A file is accepted if any one of its signings is.

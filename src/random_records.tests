@@ -1,10 +1,13 @@
 // Generates a group's records. There are only a few of each kind, so that times often tie.
 import random
-import ./records { Accepted, Credential, Digest, Id, Model, Release, Signing, System, Timestamp }
-import ./samples { add_file, day }
+import ./records {
+  Accepted, Credential, Digest, Evidence, Id, Incident, Model, Release, Signing, SuspectedTheft,
+  System, Timestamp, UnauthorizedSigning,
+}
+import ./samples { add_file, day, timestamp }
 import ./state { State }
 
-pub const credential_ids: List<Id> = ["old", "new"]
+pub const credential_ids: List<Id> = ["old", "new", "another"]
 pub const system_ids: List<Id> = ["s1", "s2"]
 const model_ids: List<Id> = ["m1", "m2", "m3"]
 
@@ -19,14 +22,15 @@ fn rare_day(edit rng: random.Rng) -> Moment? {
   if rng.below(5) == 0 { day(rng.below(8)) } else { none }
 }
 
-pub fn random_signing(edit rng: random.Rng) -> Signing {
+// A plan's signing is by one of the first two credentials, which seldom have an incident.
+pub fn random_signing(edit rng: random.Rng, signers: [Id] = credential_ids[..2]) -> Signing {
   stamp = Timestamp {
     authority: if rng.below(8) == 0 { "T2" } else { "T1" },
     time: day(rng.below(8)),
   }
 
   Signing {
-    credential: credential_ids[rng.below(2)],
+    credential: signers[rng.below(signers.size)],
     digest: if rng.below(6) == 0 { :sha1 } else { :sha256 },
     timestamp: if rng.below(5) == 0 { none } else { stamp },
   }
@@ -36,7 +40,29 @@ pub fn random_skip(edit rng: random.Rng) -> Set<Text> {
   Set.of(some_of(edit rng, model_ids, 40).map(id => Text(id)))
 }
 
+fn random_evidence(edit rng: random.Rng) -> Evidence {
+  match rng.below(3) {
+    0 => :suspected_theft(SuspectedTheft { since: day(rng.below(10)) })
+    1 => :unauthorized_signing(UnauthorizedSigning { timestamp: timestamp(rng.below(10)) })
+    else => :unauthorized_signing(UnauthorizedSigning {})
+  }
+}
+
 pub fn random_state(seed: u64) -> State {
+  var rng = random.new(seed +% 1), state = random_state_without_incidents(seed)
+  for number in 0..rng.below(4) {
+    state.incidents.put("i{number}", Incident {
+      credential: credential_ids[min(rng.below(8), 2)],
+      evidence: random_evidence(edit rng),
+      note: "",
+      reported_at: day(rng.below(10)),
+    })
+  }
+
+  state
+}
+
+pub fn random_state_without_incidents(seed: u64) -> State {
   var rng = random.new(seed), state = State {}
   for id in credential_ids {
     state.credentials.put(id, Credential {
@@ -65,7 +91,7 @@ pub fn random_state(seed: u64) -> State {
 
   for at, id in file_ids {
     count = if rng.below(20) == 0 { 0 } else { 1 + rng.below(3) }
-    signings = List.filled_by(count, _ => random_signing(edit rng))
+    signings = List.filled_by(count, _ => random_signing(edit rng, credential_ids))
     add_file(edit state, id, signings, some_of(edit rng, file_ids[..at], 30))
   }
 

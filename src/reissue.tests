@@ -29,6 +29,7 @@ test "once a plan is recorded, just its unrescued pairs are stranded, and no rec
   for cutoff in 0..=8 {
     signing = random_signing(edit rng)
     if before.credentials.get(signing.credential)?.revoked_from is not none { continue }
+    if before.incidents.count_by(it => it.credential, signing.credential) > 0 { continue }
     skipped = if may_skip { random_skip(edit rng) } else { Set<Text>() }
     plan = rescue.plan(before, question, day(cutoff), signing, skipped)
 
