@@ -24,13 +24,16 @@ These are the answers that the service gives until the owner says otherwise.
 11. No file is signed, and no step is made, only for a skipped model.
 12. Each stranded pair of a model that isn't skipped gets the same release, or the same reason, as it
     does without `skip`.
+13. No impact, timeline or plan relies on a signing that another credential's recommended cutoff would
+    shut out, if that credential has an incident.
 
 ## Other rules
 - A signing made exactly at a cutoff or an expiry doesn't survive it.
 - Every operating system is taken to honor a revocation, and no timestamp to be backdated. If a timestamp
   authority is itself broken into, take it out of the systems' tables.
 - An answer includes what's broken for another reason than the cutoff. An impact only marks whether it
-  works today, so what another credential's expiry breaks before `at` looks like this cutoff's doing.
+  works today, so what `other_cutoffs` break, or another credential's expiry before `at`, looks like this
+  cutoff's doing.
 - The timeline stops at now unless it's given a later `at`, even if its `recommended` cutoff is later.
 - There's one driver group, whose editors and readers all see every record.
 - A file or an incident never changes. The same PUT again gets 200, and a different one 409. Other
@@ -48,7 +51,9 @@ These are the answers that the service gives until the owner says otherwise.
 - An impact's `at` can't be before its cutoff (400), since the revocation would look harmless.
 - A query name that its route doesn't read gets 400, and so do a blank time in a query and a GET with a
   body. Skipping any of them would answer another question than the one that was asked.
-- An impact's "today" is now, with the credential left as it is, whatever `at` says.
+- An impact's "today" is now, with just the recorded revocations, whatever `at` says.
+- `other_cutoffs` has a credential with an incident even if it has signed nothing, or is already revoked. As
+  with a recorded revocation, its signings with no trusted timestamp still count at an `at` before its cutoff.
 - The repair list covers every broken release, including old ones whose models have another driver. Delete
   a release that's no longer offered.
 - A model that has no release for one of its systems is reported as stranded there, with nothing to sign.

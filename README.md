@@ -41,6 +41,7 @@ The last line answers for the recommended cutoff:
   "cutoff": "2024-03-01T00:00:00.000Z",
   "at": "2027-01-08T00:00:00.000Z",
   "incidents_not_covered": [],
+  "other_cutoffs": [],
   "stranded_models": [{"model": "laser-9", "system": "win11", "has_driver_today": true}],
   "broken_releases": [{"release": "1.0", "system": "win11", "installs_today": true}],
   "repairs": [
@@ -87,6 +88,10 @@ which means its start in UTC. In a URL, write a time's `+` as `%2B`.
 | `rescue?with=…&digest=…&authority=…` | A plan, as under Rescues. It also takes `signed_at`, `skip`, and an impact's `cutoff` and `at` |
 | `timeline?at=…` | Every cutoff up to `at`, which defaults to now. A cutoff loses what's in `regardless`, and in each of the `steps` at or after it. For a cutoff after `at`, even the `recommended` one, ask again with a later `at` |
 
+An impact, a timeline and a plan suppose that every other credential with an incident is revoked from its
+own recommended cutoff. Each lists them in `other_cutoffs`, as `credential` and `cutoff`, sorted by
+credential. `has_driver_today` and `installs_today` go by the recorded revocations alone.
+
 With the quotas for systems, files, models and releases full, an impact took about 2.5 s and the server
 0.8 GB, and a plan took 1.5 s. With every id and table at its longest too, an impact took 70 s and 4.5 GB,
 and a plan 35 s.
@@ -108,6 +113,7 @@ api GET '/credentials/2020/rescue?with=2027&digest=sha256&authority=Clock%20Co&s
   "cutoff": "2024-03-01T00:00:00.000Z",
   "at": "2027-01-08T00:00:00.000Z",
   "incidents_not_covered": [],
+  "other_cutoffs": [],
   "steps": [{
     "release": "1.0",
     "rescues": [{"model": "laser-9", "system": "win11"}],
@@ -218,8 +224,6 @@ Proved of every route:
 
 Where the proofs stop:
 - They're about the records. They take every system to honor a revocation, and no timestamp to be backdated.
-- An answer supposes a cutoff for one credential. Another's incidents don't count until its revocation is
-  recorded, so a model that isn't stranded may still depend on a stolen credential.
 - They take the word of Stet's store and server libraries for what those do.
 - Saving what was sent, reading a question from its URL, and writing an answer as JSON are only tested.
   One test sends generated records over HTTP and compares each reply with the proved answer, and another

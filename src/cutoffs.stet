@@ -88,6 +88,49 @@ pub spec fn is_theft_cutoff(state: State, credential_id: Text, cutoff: Moment) -
   }
 }
 
+// Returns the recommended cutoff of each credential that has an incident.
+pub fn theft_cutoffs(state: State) -> Map<Text, Moment> {
+  claim has_theft_cutoffs(result, state)
+
+  var found = Map<Text, Moment>()
+  for (id, credential) in state.credentials.all().to_list() {
+    if state.incidents.count_by(it => it.credential, id) > 0 {
+      found[id] = recommend(state, id, credential).cutoff
+    }
+  }
+
+  found
+}
+
+pub spec fn has_theft_cutoffs(found: Map<Text, Moment>, state: State) -> Bool {
+  every id: Text, cutoff: Moment {
+    (found.get(id) == cutoff) == is_theft_cutoff(state, id, cutoff)
+  }
+}
+
+// A revocation that an answer supposes, besides that of the credential in question.
+pub data OtherCutoff is Json { credential: Text, cutoff: Moment }
+
+pub fn other_cutoffs(state: State, credential_id: Text) -> List<OtherCutoff> {
+  claim lists_others(result, state, credential_id)
+
+  theft_cutoffs(state)
+    .map((credential, cutoff) => OtherCutoff { credential, cutoff })
+    .filter(other => other.credential != credential_id)
+    .sorted_by(other => other.credential[..])
+}
+
+// Whether `listed` has just the other credentials that have an incident, in order of id.
+pub spec fn lists_others(listed: [OtherCutoff], state: State, credential_id: Text) -> Bool {
+  is_exact = every other: OtherCutoff {
+    listed.has(other)
+      == (other.credential != credential_id
+        and is_theft_cutoff(state, other.credential, other.cutoff))
+  }
+
+  is_exact and every at in 1..listed.size { listed[at - 1].credential < listed[at].credential }
+}
+
 // Returns the ids of the incidents that a proposed cutoff comes too late for. A recorded revocation
 // that's earlier than the proposal stays in force.
 pub fn incidents_not_covered(state: State, credential_id: Str, proposed: Moment) -> List<Text> {

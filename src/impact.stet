@@ -1,7 +1,7 @@
 // What one cutoff would do.
 import json { Json }
 import ./catalog { Catalog }
-import ./cutoffs
+import ./cutoffs { OtherCutoff }
 import ./forecast { Forecast, Need, Offer }
 import ./meaning { Question }
 import ./repairs { Repair }
@@ -11,6 +11,7 @@ pub data Impact is Json {
   cutoff: Moment,
   at: Moment,
   incidents_not_covered: List<Text>,
+  other_cutoffs: List<OtherCutoff>,
   stranded_models: List<StrandedModel>,
   broken_releases: List<BrokenRelease>,
   repairs: List<Repair>,
@@ -24,6 +25,7 @@ pub fn assess(state: State, question: Question, cutoff: Moment, now: Moment) -> 
   spec as_of_today = Question { ..question, at: now, revokes_others: false }
   claim result.cutoff == cutoff and result.at == question.at
   claim cutoffs.warns_rightly(result.incidents_not_covered, state, question.credential, cutoff)
+  claim cutoffs.lists_others(result.other_cutoffs, state, question.credential)
 
   // It has every stranded model and every broken release, and no others.
   claim every model: Text, system: Text {
@@ -52,7 +54,7 @@ pub fn assess(state: State, question: Question, cutoff: Moment, now: Moment) -> 
 
   catalog = Catalog.of(state)
   proposed = Forecast(catalog, question)
-  today = Forecast(catalog, Question { ..question, at: now })
+  today = Forecast(catalog, Question { ..question, at: now, revokes_others: false })
   stranded_today = Set.of(stranded(today, none))
   broken_today = Set.of(broken(today, none))
   needs = stranded(proposed, cutoff)
@@ -73,6 +75,7 @@ pub fn assess(state: State, question: Question, cutoff: Moment, now: Moment) -> 
     cutoff,
     at: question.at,
     incidents_not_covered: cutoffs.incidents_not_covered(state, question.credential, cutoff),
+    other_cutoffs: cutoffs.other_cutoffs(state, question.credential),
     stranded_models: needs.map(need => StrandedModel {
       model: need.model,
       system: need.system,

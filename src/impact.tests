@@ -31,6 +31,10 @@ fn World.theft_cutoff(self, id: Str) -> Moment? {
   [try times.min(), credential.expires_at, credential.revoked_from else day(999)].min()
 }
 
+fn World.other_cutoffs(self) -> List<OtherCutoff> {
+  ["another", "new"].filter_map(id => OtherCutoff { credential: id, cutoff: try @theft_cutoff(id) })
+}
+
 fn World.accepts(self, system_id: Str, signing: Signing) -> Bool {
   system = @state.systems.get(system_id) else panic("no such system")
   credential = @state.credentials.get(signing.credential) else panic("no such credential")
@@ -116,6 +120,7 @@ fn expect_impact_matches(state: State, cutoff: Moment, at: Moment) {
   world = World { state: copy state, cutoff, at }
   today = World { state: copy state, cutoff: none, at: day(5) }
   impact = assess(state, Question { credential: "old", at }, cutoff, day(5))
+  expect impact.other_cutoffs == world.other_cutoffs()
   expect impact.stranded_models == world.stranded().map(need => StrandedModel {
     model: need.model,
     system: need.system,
@@ -152,6 +157,7 @@ test "the timeline agrees with the model at each cutoff" (seed: u64) {
   expect every at in 1..found.steps.size { found.steps[at].cutoff < found.steps[at - 1].cutoff }
   for cutoff in 0..=8 {
     world = World { state: copy state, cutoff: day(cutoff), at: day(8) }
+    expect found.other_cutoffs == world.other_cutoffs()
     var losses = found.steps.filter(step => step.cutoff >= day(cutoff)).map(step => step.loses)
     losses.push(found.regardless)
     expect losses.flat_map(it => it.stranded_models).sorted_by(need => "{need.system} {need.model}")
@@ -265,6 +271,7 @@ test "the rescue for each cutoff agrees with the model" (seed: u64) {
     }
 
     for edit step in plan.steps { step.files.sort_by(planned => planned.file[..]) }
+    expect plan.other_cutoffs == world.other_cutoffs()
     expect (plan.steps, plan.unrescued) == world.rescue(signing, skipped)
   }
 }

@@ -626,7 +626,7 @@ test "a rescue signs just what gives each stranded model a driver" {
     record_theft()
     expect plan_for(rescue_query).body
       == `{"cutoff":"2024-01-01T00:00:00.000Z","at":"2027-01-01T00:00:00.000Z","incidents_not_covered":[],`
-        + `"steps":[`
+        + `"other_cutoffs":[],"steps":[`
         + step_b
         + ","
         + step_a
@@ -721,21 +721,25 @@ test "a rescue refuses a parameter that's missing, blank, malformed or unknown" 
   })
 }
 
+fn record_unstamped_driver() {
+  _ = put_file("e.exe", "legacy", none)
+  _ = put_model("e", ["win11"])
+  expect put_release("e-1", "e.exe", ["e"], ["win11"]).status() == 201
+}
+
 test "a credential can rescue its own files, by a signing from before its cutoff" {
   with_server(() => {
     record_theft()
-    _ = put_file("e.exe", "legacy", none)
-    _ = put_model("e", ["win11"])
-    _ = put_release("e-1", "e.exe", ["e"], ["win11"])
+    record_unstamped_driver()
     path = "/credentials/legacy/rescue?with=legacy&digest=sha256&authority=Clock%20Co&signed_at=2026-01-01"
     expiry = reader().get(path)
     for field in ["cutoff", "at"] { expect expiry.text_at(field) == "2090-01-01T00:00:00.000Z" }
-    expect expiry.int_at("steps.size") == 1 and expiry.text_at("steps.0.release") == "e-1"
-    expect expiry.json_at("steps.0.files") == `[{"file":"e.exe","after":[]}]`
+    expect rows_of(expiry, "steps", ["release"]) == ["b-1", "a-1", "a-2", "e-1"]
+    expect expiry.json_at("steps.3.files") == `[{"file":"e.exe","after":[]}]`
 
     too_late = reader().get("{path}&cutoff=2026-01-01&at=2027-01-01")
     expect too_late.json_at("steps") == "[]"
-    expect too_late.json_at("unrescued.1")
+    expect too_late.json_at("unrescued.5")
       == `{"model":"e","system":"win11","reason":"not_accepted"}`
   })
 }
@@ -935,7 +939,7 @@ fn plan_skipping(ids: Str) -> Reply { plan_for("{rescue_query}&skip={ids}") }
 // The reply to `rescue_query` that has these steps, and these rows in `unrescued`.
 fn plan_of(steps: List<Text>, unrescued: List<Text>) -> Text {
   `{"cutoff":"2024-01-01T00:00:00.000Z","at":"2027-01-01T00:00:00.000Z","incidents_not_covered":[],`
-    + `"steps":[`
+    + `"other_cutoffs":[],"steps":[`
     + steps.join(",")
     + `],"unrescued":[`
     + unrescued.join(",")
@@ -1072,9 +1076,7 @@ fn record_twice_signed_driver() {
   expect send_step("q-1", step_body("-r3", plan_skipping("p1,p2").json_at("steps.0.files")))
       .status()
     == 201
-  _ = put_file("e.exe", "legacy", none)
-  _ = put_model("e", ["win11"])
-  _ = put_release("e-1", "e.exe", ["e"], ["win11"])
+  record_unstamped_driver()
 
   for id in ["x", "y", "spare"] {
     put_new("/credentials/{id}", credential.replace("Root CA", "CA").replace("2030", "2090"))
@@ -1126,6 +1128,23 @@ test "with both of a driver's credentials stolen, each impact strands its model"
     expect one_theft.json_at("other_cutoffs") == "[{old_cutoff}]"
     expect report_on("x", "impact").json_at("other_cutoffs") == "[{old_cutoff},{y_cutoff}]"
     expect rows_of(report_on("y", "impact"), "other_cutoffs", ["credential"]) == ["old", "x"]
+  })
+}
+
+test "a plan for a credential that expires also rescues what another's theft strands" {
+  with_server(() => {
+    record_theft()
+    expect send_step("b-1", step_body("-r1", files_b)).status() == 201
+    expect send_step("a-2", step_body("-r1", files_a)).status() == 201
+    record_unstamped_driver()
+    query = "with=legacy&digest=sha256&authority=Clock%20Co&signed_at=2026-01-01"
+    expiry = reader().get("/credentials/legacy/rescue?{query}")
+    expect rows_of(expiry, "steps", ["release"]) == ["a-1", "e-1"]
+    expect rows_of(expiry, "steps.0.files", ["file"]) == ["core.dll", "a1.exe"]
+
+    too_late = reader().get("/credentials/legacy/rescue?{query}&cutoff=2026-01-01&at=2027-01-01")
+    expect rows_of(too_late, "unrescued", ["model", "system", "reason"])
+      == ["a win7 not_accepted", "d win11 no_release", "e win11 not_accepted"]
   })
 }
 

@@ -3,7 +3,7 @@ import error
 import json { Json }
 import ./catalog { Catalog, inner_files_come_first }
 import ./choices { Choice, Reason }
-import ./cutoffs
+import ./cutoffs { OtherCutoff }
 import ./forecast { Forecast, Need }
 import ./meaning { Question }
 import ./records { Signing }
@@ -18,6 +18,7 @@ pub data Plan is Json {
   cutoff: Moment,
   at: Moment,
   incidents_not_covered: List<Text>,
+  other_cutoffs: List<OtherCutoff>,
   steps: List<Step>,
   unrescued: List<Unrescued>,
 }
@@ -135,6 +136,10 @@ pub fn plan(
       and cutoffs.warns_rightly(result.incidents_not_covered, state, question.credential, cutoff)
   }
 
+  claim if succeeds {
+    cutoffs.lists_others(result.other_cutoffs, state, question.credential)
+  }
+
   claim if succeeds { covers_stranded(result, state, question) }
   claim if succeeds { chooses_rightly(result, state, question, signing, skipped) }
   claim if succeeds { signs_rightly(result.steps, state, question, cutoff) }
@@ -150,6 +155,7 @@ pub fn plan(
     cutoff,
     at: question.at,
     incidents_not_covered: cutoffs.incidents_not_covered(state, question.credential, cutoff),
+    other_cutoffs: cutoffs.other_cutoffs(state, question.credential),
     steps: steps_for(forecast, cutoff, chosen),
     unrescued: unrescued_in(decided),
   }

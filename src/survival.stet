@@ -51,8 +51,14 @@ pub fn of_signing(
   credential = catalog.credentials.get(signing.credential)
     else panic("State.rules keeps each credential that's in use")
   if not acceptance.accepts(system, credential, signing, question.at) { return :not_at_all }
-  if signing.credential != question.credential { return :always }
-  :if_cutoff_after(acceptance.signing_time(system, signing, question.at))
+  if signing.credential == question.credential {
+    return :if_cutoff_after(acceptance.signing_time(system, signing, question.at))
+  }
+
+  is_shut_out = question.revokes_others
+    and catalog.theft_cutoffs.get(signing.credential) is some(supposed)
+    and supposed <= acceptance.signing_time(system, signing, question.at)
+  if is_shut_out { :not_at_all } else { :always }
 }
 
 // Leaves out what the file contains.

@@ -1,7 +1,7 @@
 // What stops installing for every possible cutoff of a credential.
 import json { Json }
 import ./catalog { Catalog }
-import ./cutoffs { Recommendation }
+import ./cutoffs { OtherCutoff, Recommendation }
 import ./forecast { Forecast, Need, Offer }
 import ./meaning { Question }
 import ./records { Credential }
@@ -13,6 +13,7 @@ import ./survival { Survival }
 pub data Timeline is Json {
   at: Moment,
   recommended: Recommendation,
+  other_cutoffs: List<OtherCutoff>,
   regardless: Losses,
   steps: List<Step>,
 }
@@ -23,6 +24,7 @@ pub data Step { cutoff: Moment, loses: Losses }
 pub fn build(state: State, credential: Credential, question: Question) -> Timeline {
   claim result.at == question.at
   claim result.recommended == cutoffs.recommend(state, question.credential, credential)
+  claim cutoffs.lists_others(result.other_cutoffs, state, question.credential)
   claim every later in 0..result.steps.size {
     every earlier in 0..later { result.steps[earlier].cutoff > result.steps[later].cutoff }
   }
@@ -71,7 +73,8 @@ pub fn build(state: State, credential: Credential, question: Question) -> Timeli
   }
 
   recommended = cutoffs.recommend(state, question.credential, credential)
-  Timeline { at: question.at, recommended, regardless, steps }
+  other_cutoffs = cutoffs.other_cutoffs(state, question.credential)
+  Timeline { at: question.at, recommended, other_cutoffs, regardless, steps }
 }
 
 // Puts each loss under the latest cutoff that causes it, or with those that no cutoff avoids.
