@@ -106,9 +106,11 @@ test "credentials are shown, listed in pages and deleted" {
   })
 }
 
-fn revoke(id: Str, day: Str) -> Int {
-  editor().put("/credentials/{id}/revocation", `{"cutoff":"` + day + `T00:00:00Z"}`).status()
+fn put_revocation(id: Str, day: Str) -> Reply {
+  editor().put("/credentials/{id}/revocation", `{"cutoff":"` + day + `T00:00:00Z"}`)
 }
+
+fn revoke(id: Str, day: Str) -> Int { put_revocation(id, day).status() }
 
 test "a revocation outlasts a correction, and only moves earlier" {
   with_server(() => {
@@ -1166,6 +1168,31 @@ test "a timeline and a plan count the other thefts too, even after a step by a s
 
     expect reissue_by("y", "m-1", "m.exe").status() == 201
     expect rows_of(report_on("x", "impact"), "stranded_models", ["model"]).has("m")
+  })
+}
+
+fn recommendation_for(id: Str) -> Reply { reader().get("/credentials/{id}/recommendation") }
+
+test "a revocation that's too late is recorded, with a warning" {
+  with_server(() => {
+    record_twice_signed_driver()
+    unrevoked = recommendation_for("x")
+    late = put_revocation("x", "2026-01-01")
+    expect late.status() == 201 and late.text_at("revoked_from") == "2026-01-01T00:00:00.000Z"
+    expect late.json_at("revocation_misses") == `["x-theft"]`
+    expect unrevoked.json_at("revocation_misses") == "[]"
+    expect recommendation_for("x").json_at("revocation_misses") == `["x-theft"]`
+    expect recommendation_for("x").text_at("cutoff") == "2024-06-01T00:00:00.000Z"
+
+    in_time = put_revocation("x", "2024-06-01")
+    expect in_time.status() == 200 and in_time.json_at("revocation_misses") == "[]"
+
+    suspect_theft("x-earlier", "x", "2024-02-01")
+    expect recommendation_for("x").json_at("revocation_misses") == `["x-earlier"]`
+    expect report_on("x", "timeline").json_at("recommended.revocation_misses") == `["x-earlier"]`
+    expect report_on("y", "impact").json_at("other_cutoffs.1")
+      == `{"credential":"x","cutoff":"2024-02-01T00:00:00.000Z"}`
+    expect not reader().get("/credentials/x").contains("revocation_misses")
   })
 }
 
