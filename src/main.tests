@@ -1196,6 +1196,56 @@ test "a revocation that's too late is recorded, with a warning" {
   })
 }
 
+// The last two are after the test's clock, and the last is after the credential's expiry.
+const event_days: List<Text> = [
+  "2019-01-01", "2024-01-01", "2024-01-02", "2028-01-01", "2031-01-01",
+]
+
+type EventDay = Int where 0 <= it <= 4
+type Event = revocation(EventDay) | retraction | theft(Name, EventDay) | malware(Name, EventDay?)
+type Events = List<Event> where it.size <= 8
+
+test "in any order of revocations and incidents, the warning has just those that are missed" (
+  events: Events,
+) {
+  set_time_limit(120s)
+  with_server(() => {
+    for name in Name.all { put_new("/credentials/{name.name}", credential) }
+
+    // The days from which "a" is revoked, and from which someone else had its key, by incident.
+    var revoked: Text? = none, exposed = Map<Text, Text>()
+    today = "2027-03-01"
+    for at, event in events {
+      id = "i{11 - at}"  // These don't sort in the order that they're recorded.
+      var replies = List<Reply>()
+      match event {
+        :revocation(day) => if event_days[day] <= (revoked else "9999") {
+          revoked = event_days[day]
+          replies.push(put_revocation("a", event_days[day]))
+        }
+        :retraction => {
+          revoked = none
+          _ = editor().delete("/credentials/a/revocation")
+        }
+        :theft(name, day) => {
+          suspect_theft(id, name.name, event_days[day])
+          if name == :a { exposed[id] = min(event_days[day], today) }
+        }
+        :malware(name, day) => {
+          stamped = day.map(number => event_days[number])
+          put_new("/incidents/{id}", unauthorized(name.name, stamped))
+          if name == :a { exposed[id] = min(stamped else today, today) }
+        }
+      }
+
+      missed = json.encode(exposed.keys().filter(key => exposed[key] < (revoked else "")).sorted())
+      replies.push(recommendation_for("a"))
+      for reply in replies { expect reply.json_at("revocation_misses") == missed }
+      expect report_on("a", "timeline").json_at("recommended.revocation_misses") == missed
+    }
+  })
+}
+
 data FileBody is Json { signings: Signings, contains: Ids }
 
 fn send_records(state: State) {
