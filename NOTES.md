@@ -26,6 +26,8 @@ These are the answers that the service gives until the owner says otherwise.
     does without `skip`.
 13. No impact, timeline or plan relies on a signing that another credential's recommended cutoff would
     shut out, if that credential has an incident.
+14. A recorded revocation that leaves a known unauthorized signing valid always has that incident in
+    `revocation_misses`.
 
 ## Other rules
 - A signing made exactly at a cutoff or an expiry doesn't survive it.
@@ -41,8 +43,7 @@ These are the answers that the service gives until the owner says otherwise.
 - A record can refer only to those that exist (422, with the `field`), and can't be deleted while another
   refers to it (409). So inner files are recorded first, and a package can't contain itself.
 - A recorded revocation only moves earlier, and outlasts a PUT of its credential. `DELETE` on it is for
-  one that was recorded by mistake. It's a record of what the issuer did, so it's accepted even if it's
-  later than the recommended cutoff.
+  one that was recorded by mistake.
 - A proposed cutoff never lifts an earlier recorded revocation.
 - A cutoff that's after an incident's time is called unsafe, even if the credential had expired by then.
 - An incident counts from its evidence's time or from when it was recorded, whichever is earlier. Its

@@ -69,7 +69,9 @@ choose the ids. Times are RFC 3339, and `?` marks what's optional.
 | incidents | `credential`, `note`?, `evidence`: `{"kind": "unauthorized_signing", "timestamp"?}` or `{"kind": "suspected_theft", "since"}` | 10,000 |
 
 A digest is `md5`, `sha1`, `sha256`, `sha384` or `sha512`. Record only files that have to be signed.
-Once an issuer has revoked a credential, send `PUT /credentials/ID/revocation` with its `cutoff`.
+Once an issuer has revoked a credential, send `PUT /credentials/ID/revocation` with its `cutoff`. It's
+recorded even if it's too late, so look at the reply's `revocation_misses`. That has the sorted ids of the
+credential's incidents that the revocation comes too late for, as an impact judges that.
 
 A system takes a signing's time from its timestamp if it lists that authority, and otherwise uses the
 time of installing. It accepts the signing if that time is within the credential's life and before any
@@ -83,7 +85,7 @@ which means its start in UTC. In a URL, write a time's `+` as `%2B`.
 | `GET /credentials/ID/…` | Answer |
 |-|-|
 | `coverage` | The files that it has signed, and the releases and models that have them inside |
-| `recommendation` | The latest safe `cutoff`, and its `basis`: `expiry`, `revocation` or an `incident` |
+| `recommendation` | The latest safe `cutoff`, and its `basis`: `expiry`, `revocation` or an `incident`. It also has `revocation_misses`, which includes incidents that were recorded after the revocation, and is empty if there's no revocation. A timeline's `recommended` is the same |
 | `impact?cutoff=…&at=…` | As above. `cutoff` defaults to the recommended one, and `at` to now or the cutoff, whichever is later. A cutoff is unsafe if it has `incidents_not_covered` |
 | `rescue?with=…&digest=…&authority=…` | A plan, as under Rescues. It also takes `signed_at`, `skip`, and an impact's `cutoff` and `at` |
 | `timeline?at=…` | Every cutoff up to `at`, which defaults to now. A cutoff loses what's in `regardless`, and in each of the `steps` at or after it. For a cutoff after `at`, even the `recommended` one, ask again with a later `at` |

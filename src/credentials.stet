@@ -1,8 +1,10 @@
 // The routes for signing credentials.
 import error
+import format { Flat }
 import json { Json }
 import server/http { Request, Response, SignedIn, Staff }
 import server/verbs { Verbs }
+import ./cutoffs
 import ./records { Credential, Id, Label }
 import ./replies { Entry, Page, Paging }
 import ./state { database }
@@ -55,7 +57,9 @@ fn delete(editor: Staff<Text>, request: Request, id: Id) -> Response {
 }
 
 data Revocation is Json { cutoff: Moment }
+data Revoked is Json { credential: Flat<Credential>, revocation_misses: List<Text> }
 
+// This is a record of what the issuer did, so one that's too late only gets a warning.
 fn put_revocation(editor: Staff<Text>, request: Request, id: Id, sent: Revocation) -> Response {
   replies.check_time("cutoff", sent.cutoff)
   database.write(request, editor, (state, _) => {
@@ -67,7 +71,8 @@ fn put_revocation(editor: Staff<Text>, request: Request, id: Id, sent: Revocatio
     is_new = credential.revoked_from is none
     credential.revoked_from = sent.cutoff
     state.credentials.put(id, credential)
-    replies.saved(id, credential, is_new)
+    revocation_misses = cutoffs.revocation_misses(state, id, credential)
+    replies.saved(id, Revoked { credential: Flat(credential), revocation_misses }, is_new)
   })
 }
 

@@ -27,7 +27,12 @@ pub fn latest_safe_cutoff(incident: Incident) -> Moment {
 // What sets a recommended cutoff.
 pub type Basis = expiry | revocation | incident
 
-pub data Recommendation is Json { cutoff: Moment, basis: Basis, incident: Text? = none }
+pub data Recommendation is Json {
+  cutoff: Moment,
+  basis: Basis,
+  incident: Text? = none,
+  revocation_misses: List<Text>,
+}
 
 // Returns the latest cutoff that's safe, since an earlier one can only break more.
 pub fn recommend(state: State, credential_id: Str, credential: Credential) -> Recommendation {
@@ -51,16 +56,23 @@ pub fn recommend(state: State, credential_id: Str, credential: Credential) -> Re
       and result.cutoff == latest_safe_cutoff(incident)
   }
 
-  var best = Recommendation { cutoff: credential.expires_at, basis: :expiry }
+  claim names_misses(result.revocation_misses, state, credential_id, credential)
+
+  var best = Recommendation {
+    cutoff: credential.expires_at,
+    basis: :expiry,
+    revocation_misses: revocation_misses(state, credential_id, credential),
+  }
+
   if credential.revoked_from is some(cutoff) and cutoff < best.cutoff {
-    best = Recommendation { cutoff, basis: :revocation }
+    best = Recommendation { ..best, cutoff, basis: :revocation }
   }
 
   incidents = state.incidents.all_with_key(it => it.credential, credential_id).to_list()
   if incidents.min_by(((_, incident)) => latest_safe_cutoff(incident)) is some((id, earliest)) {
     cutoff = latest_safe_cutoff(earliest)
     if cutoff < best.cutoff {
-      return Recommendation { cutoff, basis: :incident, incident: id }
+      return Recommendation { ..best, cutoff, basis: :incident, incident: id }
     }
   }
 
@@ -137,6 +149,25 @@ pub fn incidents_not_covered(state: State, credential_id: Str, proposed: Moment)
   claim warns_rightly(result, state, credential_id, proposed)
 
   cutoff = min(proposed, state.credentials.get(credential_id)?.revoked_from else proposed)
+  incidents_before(state, credential_id, cutoff)
+}
+
+// Returns the ids of the incidents that the credential's recorded revocation comes too late for.
+pub fn revocation_misses(state: State, credential_id: Str, credential: Credential) -> List<Text> {
+  claim names_misses(result, state, credential_id, credential)
+
+  incidents_before(state, credential_id, credential.revoked_from else return [])
+}
+
+// The ids are in order, as the index has them.
+fn incidents_before(state: State, credential_id: Str, cutoff: Moment) -> List<Text> {
+  claim every id: Text {
+    result.has(id)
+      == (state.incidents.row(id) is some(incident)
+        and incident.credential == credential_id
+        and latest_safe_cutoff(incident) < cutoff)
+  }
+
   incidents = state.incidents.all_with_key(it => it.credential, credential_id).to_list()
   incidents.filter(((_, incident)) => latest_safe_cutoff(incident) < cutoff).map(((id, _)) => id)
 }
@@ -161,6 +192,29 @@ pub spec fn warns_rightly(
   is_exact and every id: Text {
     if state.incidents.row(id) is some(incident) and incident.credential == credential_id {
       warned.has(id) or shuts_out(proposed, credential, incident)
+    }
+  }
+}
+
+// Whether `missed` has just the credential's incidents that its revocation comes too late for.
+spec fn names_misses(
+  missed: [Text],
+  state: State,
+  credential_id: Str,
+  credential: Credential,
+) -> Bool {
+  cutoff = credential.revoked_from else return missed.size == 0
+  is_exact = every id: Text {
+    missed.has(id)
+      == (state.incidents.row(id) is some(incident)
+        and incident.credential == credential_id
+        and latest_safe_cutoff(incident) < cutoff)
+  }
+
+  // The revocation never leaves an unauthorized signing valid without a warning.
+  is_exact and every id: Text {
+    if state.incidents.row(id) is some(incident) and incident.credential == credential_id {
+      missed.has(id) or shuts_out(cutoff, credential, incident)
     }
   }
 }

@@ -27,15 +27,15 @@ fn cutoff_after(evidence: Evidence) -> Moment {
 test "with no incident, a credential lasts until it expires or is revoked" {
   state = state_with([("another", signed(20))])
   expect recommend(state, "old", credential())
-    == Recommendation { cutoff: day(100), basis: :expiry }
+    == Recommendation { cutoff: day(100), basis: :expiry, revocation_misses: [] }
   expect recommend(state, "old", Credential { ..credential(), revoked_from: day(50) })
-    == Recommendation { cutoff: day(50), basis: :revocation }
+    == Recommendation { cutoff: day(50), basis: :revocation, revocation_misses: [] }
 }
 
 test "the earliest incident sets the cutoff, even if a later revocation is recorded" {
   state = state_with([("old", signed(60)), ("old", signed(40)), ("old", signed(50))])
   expect recommend(state, "old", Credential { ..credential(), revoked_from: day(45) })
-    == Recommendation { cutoff: day(40), basis: :incident, incident: "1" }
+    == Recommendation { cutoff: day(40), basis: :incident, incident: "1", revocation_misses: ["1"] }
 }
 
 // A signing with no timestamp, or with one in the future, is shut out from when it was reported.

@@ -282,11 +282,11 @@ test "the recommended cutoff follows the incidents" {
     expect reader().get("/credentials/old/recommendation").status() == 404
     _ = editor().put("/credentials/old", credential)
     expect reader().get("/credentials/old/recommendation").body
-      == `{"cutoff":"2030-01-01T00:00:00.000Z","basis":"expiry"}`
+      == `{"cutoff":"2030-01-01T00:00:00.000Z","basis":"expiry","revocation_misses":[]}`
 
     _ = editor().put("/incidents/malware", unauthorized("old", "2025-06-01"))
     expect reader().get("/credentials/old/recommendation").body
-      == `{"cutoff":"2025-06-01T00:00:00.000Z","basis":"incident","incident":"malware"}`
+      == `{"cutoff":"2025-06-01T00:00:00.000Z","basis":"incident","incident":"malware","revocation_misses":[]}`
   })
 }
 
@@ -1176,6 +1176,7 @@ fn recommendation_for(id: Str) -> Reply { reader().get("/credentials/{id}/recomm
 test "a revocation that's too late is recorded, with a warning" {
   with_server(() => {
     record_twice_signed_driver()
+    suspect_theft("y-theft", "y", "2024-09-01")
     unrevoked = recommendation_for("x")
     late = put_revocation("x", "2026-01-01")
     expect late.status() == 201 and late.text_at("revoked_from") == "2026-01-01T00:00:00.000Z"
