@@ -1247,6 +1247,67 @@ test "in any order of revocations and incidents, the warning has just those that
   })
 }
 
+// u-1, from 2024, is for g and h, and g-9, from 2025, is for g. "spare" signs both again on one
+// day, and is then stolen too.
+fn record_stolen_reissues() {
+  record_twice_signed_driver()
+  suspect_theft("y-theft", "y", "2024-09-01")
+  expect reissue_by("y", "m-1", "m.exe").status() == 201
+  expect revoke("x", "2024-06-01") == 201
+  suspect_theft("x-earlier", "x", "2024-02-01")
+
+  for id in ["g", "h"] { _ = put_model(id, ["win11"]) }
+  _ = put_file("u.exe", "old", "2024-07-01")
+  _ = put_file("g9.exe", "old", "2025-07-01")
+  _ = put_release("u-1", "u.exe", ["g", "h"], ["win11"])
+  _ = put_release("g-9", "g9.exe", ["g"], ["win11"])
+  for status in [201, 200] {
+    expect reissue_by("spare", "u-1", "u.exe").status() == status
+    expect reissue_by("spare", "g-9", "g9.exe").status() == status
+  }
+
+  suspect_theft("spare-theft", "spare", "2025-12-01")
+}
+
+fn released_at(id: Str) -> Text { reader().get("/releases/{id}").text_at("released_at") }
+
+test "signing an old release again doesn't make it the newest" {
+  with_server(() => {
+    record_stolen_reissues()
+    kill()
+    start([])
+    plan = report_on("spare", "rescue")
+    expect rows_of(plan, "steps", ["release"]) == ["p-1", "g-9-r4", "m-1-r4", "u-1-r4"]
+    expect rows_of(plan, "steps.1.rescues", ["model"]) == ["g"]
+    expect rows_of(plan, "steps.3.rescues", ["model"]) == ["h"]
+    expect released_at("u-1-r4") == "2024-07-01T00:00:00.000Z"
+    expect released_at("g-9-r4") == "2025-07-01T00:00:00.000Z"
+    expect not reader().get("/releases/u-1").contains("released_at")
+  })
+}
+
+test "a PUT sets, changes or drops a release's date" {
+  with_server(() => {
+    record_stolen_reissues()
+    undated = report_on("spare", "rescue")
+    dated = `{"package":"u.exe","models":["g","h"],"systems":["win11"],"released_at":"$"}`
+    for day in ["2080-01-01", "2025-08-01"] {
+      expect editor().put("/releases/u-1", dated.replace("$", "{day}T00:00:00Z")).status() == 200
+      expect released_at("u-1") == "{day}T00:00:00.000Z"
+    }
+
+    plan = report_on("spare", "rescue")
+    expect rows_of(plan, "steps", ["release"]) == ["p-1", "u-1", "m-1-r4"]
+    expect rows_of(plan, "steps.1.rescues", ["model"]) == ["g", "h"]
+    expect reissue_by("spare", "u-1", "u.exe").status() == 409  // u-1-r4 has the earlier date.
+    expect editor().put("/releases/u-1", dated.replace("$", "soon")).status() == 400
+
+    expect not put_release("u-1", "u.exe", ["g", "h"], ["win11"]).contains("released_at")
+    expect report_on("spare", "rescue").body == undated.body
+    expect reissue_by("new", "e-1", "e.exe").text_at("released_at") == first_time
+  })
+}
+
 data FileBody is Json { signings: Signings, contains: Ids }
 
 fn send_records(state: State) {
