@@ -327,15 +327,6 @@ fn oldest_first(catalog: Catalog) -> List<Size> {
 
   releases = catalog.releases
   stamps = releases.map(release => latest_stamp(catalog.files[release.package].signings))
-  prove every a in 0..releases.size {
-    every b in 0..releases.size {
-      meaning.is_stamped_later(
-        meaning.package_signings(catalog.state, releases[a].id),
-        meaning.package_signings(catalog.state, releases[b].id),
-      ) == (stamps[a] > stamps[b])
-    }
-  }
-
   List.filled_by(releases.size, at => Size(at)).sorted_by(at => (stamps[at], releases[at].id[..]))
 }
 

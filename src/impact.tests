@@ -179,7 +179,8 @@ fn World.newest_for(self, need: Need, is_candidate: fn(Text) -> Bool) -> Text? {
   var ranked = List<(Moment, Text)>()
   for (id, release) in @releases_on(Id(need.system)) {
     if not release.models.has(Id(need.model)) or not is_candidate(id) { continue }
-    ranked.push((day(-999), id))
+    ranked.push((release.released_at else day(-999), id))
+    if release.released_at is not none { continue }
     for signing in @file(release.package).signings {
       if signing.timestamp is some(stamp) { ranked.push((stamp.time, id)) }
     }

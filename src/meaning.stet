@@ -2,7 +2,7 @@
 // know nothing of the catalog or of how an answer is worked out.
 import ./acceptance { after_revoking }
 import ./cutoffs
-import ./records { Signing, System, names }
+import ./records { Signing, System, names, release_date }
 import ./state { State }
 
 part proofs/meaning
@@ -210,27 +210,17 @@ pub spec fn is_offered_for(
     and names(release.systems, system_id)
 }
 
-// The signings of the release's package itself.
-pub spec fn package_signings(state: State, release_id: Text) -> [Signing] {
-  release = state.releases.row(release_id) else return []
-  package = state.files.row(release.package) else return []
-  package.signings
-}
-
-// Whether one of `mine` has a timestamp, and none of `theirs` has one that's as late.
-pub spec fn is_stamped_later(mine: [Signing], theirs: [Signing]) -> Bool {
-  any signing in mine {
-    signing.timestamp is some(stamp) and every other in theirs {
-      if other.timestamp is some(rival) { rival.time < stamp.time }
-    }
-  }
+pub spec fn date_of(state: State, release_id: Text) -> Moment? {
+  release = try state.releases.row(release_id)
+  package = try state.files.row(release.package)
+  release_date(release.released_at, package.signings)
 }
 
 pub spec fn is_as_new(state: State, release_id: Text, other_id: Text) -> Bool {
   opaque
-  mine = package_signings(state, release_id)
-  theirs = package_signings(state, other_id)
-  is_stamped_later(mine, theirs) or (not is_stamped_later(theirs, mine) and release_id >= other_id)
+  mine = date_of(state, release_id) else return false
+  theirs = date_of(state, other_id) else return false
+  mine > theirs or (mine == theirs and release_id >= other_id)
 }
 
 pub spec fn is_newest_for(state: State, release_id: Text, model_id: Text, system_id: Text) -> Bool {

@@ -104,6 +104,7 @@ pub fn random_state_without_incidents(seed: u64) -> State {
       package: file_ids[rng.below(file_ids.size)],
       models: some_of(edit rng, model_ids, 60),
       systems: some_of(edit rng, system_ids, 70),
+      released_at: rare_day(edit rng),
     })
   }
 

@@ -57,8 +57,27 @@ pub data Model { name: Label, systems: Ids }
 pub Model is Json
 
 // A package that's offered as the driver for each of `models` on each of `systems`.
-pub data Release { package: Id, models: Ids, systems: Ids }
+pub data Release { package: Id, models: Ids, systems: Ids, released_at: Moment? = none }
 pub Release is Json
+
+const start_of_year_0 = Moment.from_seconds(-62_167_219_200)
+
+// A release's date, which says how new it is. `signings` are those of its package itself.
+pub fn release_date(released_at: Moment?, signings: [Signing]) -> Moment {
+  claim if released_at is some(given) {
+    result == given
+  } else if every signing in signings { signing.timestamp is none } {
+    result == start_of_year_0
+  } else {
+    (any signing in signings { signing.timestamp?.time == result }) and every signing in signings {
+      if signing.timestamp is some(stamp) { stamp.time <= result }
+    }
+  }
+
+  released_at
+    else signings.filter_map(signing => signing.timestamp?.time).max()
+    else start_of_year_0
+}
 
 // A signing that the group didn't make. It needn't be on a file that's recorded here.
 pub data UnauthorizedSigning { timestamp: Timestamp? = none }

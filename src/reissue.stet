@@ -2,6 +2,7 @@
 import error
 import json { Json }
 import ./files { SentFile }
+import ./meaning
 import ./records { File, Id, Ids, Release, Signing }
 import ./releases
 import ./replies
@@ -93,6 +94,11 @@ spec fn adds_no_other_file(before: State, after: State, step: SentStep) -> Bool 
 pub fn record(edit state: State, release_id: Id, step: SentStep) -> Reissued {
   claim keeps_records(old state, state)
   claim if succeeds { records_step(old state, state, result.id, release_id, step) }
+
+  // Signing a release again makes it neither newer nor older.
+  claim if succeeds and result.is_new {
+    meaning.date_of(state, result.id) == meaning.date_of(old state, release_id)
+  }
 
   id = copy_id(release_id, step.suffix)
   for signed in step.files { _ = copy_id(signed.file, step.suffix) }

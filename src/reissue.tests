@@ -1,8 +1,10 @@
 import random
+import time
 import ./forecast { Need }
 import ./impact
 import ./meaning { Question }
 import ./random_records { random_signing, random_skip, random_state }
+import ./records { Id }
 import ./rescue { Step }
 import ./samples { day }
 
@@ -48,5 +50,35 @@ test "once a plan is recorded, just its unrescued pairs are stranded, and no rec
     expect before.releases.all().to_list().all(((id, release)) => state.releases.get(id) == release)
     expect state.files.size() == before.files.size() + plan.steps.sum(step => step.files.size)
     expect state.releases.size() == before.releases.size() + plan.steps.size
+  }
+}
+
+fn expected_date(state: State, release_id: Str) -> Moment? {
+  release = try state.releases.get(release_id)
+  var date = try time.parse("0000-01-01T00:00:00Z")
+  for signing in (try state.files.get(release.package)).signings {
+    if signing.timestamp is some(stamp) { date = max(date, stamp.time) }
+  }
+
+  release.released_at else date
+}
+
+test "however often a release is signed again, it keeps its date" (seed: u64) {
+  var state = random_state(seed), rng = random.new(~seed)
+  for first_id in state.releases.all().keys() {
+    date = expected_date(state, first_id)
+    var id = copy first_id
+    for _ in 0..3 {
+      original = state.releases.get(id) else panic("no such release")
+      step = SentStep {
+        suffix: "-{first_id}",
+        signing: random_signing(edit rng),
+        systems: original.systems,
+        files: [SignedFile { file: original.package, after: [] }],
+      }
+
+      id = record(edit state, id, step).id
+      expect state.releases.get(id)?.released_at == date
+    }
   }
 }
