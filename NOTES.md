@@ -3,10 +3,9 @@
 ## Open questions
 These are the answers that the service gives until the owner says otherwise.
 
-1. **Where does a plan list a skipped model that gets a driver anyway?** In `rescues`. A step's new release
-   is for all of its original's models, so one that's made for another model can serve a skipped one too,
-   on the step's systems. Calling that pair `unrescued` would break rule 8. It goes under the newest such
-   step's release, and counts toward the order of the steps like any other pair.
+1. **What does a repeat of a step get, if its release has no `released_at`?** 200, with the release as it's
+   stored, so a step that was recorded before releases had dates can still be sent again. That doesn't date
+   the release, which would break rule 10. If the step would add a file too, it gets 409.
 
 ## Rules that must always hold
 1. A package counts as installable on a system only when it and all its required files, however
@@ -28,6 +27,7 @@ These are the answers that the service gives until the owner says otherwise.
     shut out, if that credential has an incident.
 14. A recorded revocation that leaves a known unauthorized signing valid always has that incident in
     `revocation_misses`.
+15. A step's new release has the same date as its original.
 
 ## Other rules
 - A signing made exactly at a cutoff or an expiry doesn't survive it.
@@ -60,6 +60,7 @@ These are the answers that the service gives until the owner says otherwise.
 - A model that has no release for one of its systems is reported as stranded there, with nothing to sign.
 - A plan's `signed_at` may be after its `at`. A revocation makes `with` unsafe even if it's in the future.
 - A skipped model never adds a system to a step, even if no more files would have to be signed for it.
+- A skipped model that gets a driver anyway counts toward the order of the steps like any other pair.
 - A `skip` with a model that isn't recorded gets its 422 after any 400 or 404, and before `with` is checked.
 - A step has no `files` if earlier steps sign all that it needs. It still has to be recorded.
 - A plan only orders a file before the packages that are rebuilt with its copy. A package in an earlier
@@ -68,6 +69,7 @@ These are the answers that the service gives until the owner says otherwise.
 - If a step needs a copy and doesn't list its file, any file that's recorded under the copy's id is taken
   for it. An earlier step may have been signed at another time, or recorded by hand.
 - A plan may list a file or a release whose id is too long for the suffix. Its step gets 400.
+- Changing a release's date doesn't change its reissues'. Repeating an earlier step for it then gets 409.
 - A step's refusals come in the order 400, 404, 422, 409. It gets 201 if it adds any record at all.
 - A copy's `contains` keeps the original's order. If the original has both a file in `after` and that file's
   copy, the new package has the copy once.

@@ -65,13 +65,17 @@ choose the ids. Times are RFC 3339, and `?` marks what's optional.
 | systems | `accepts`: rows of `issuer`, `digest`, `signed_before`?; `timestamp_authorities` | 50 |
 | files | `signings`: each a `credential`, `digest`, `timestamp`?; `contains`?: the files that it requires | 100,000 |
 | models | `name`; `systems` on which it needs a driver | 5,000 |
-| releases | `package`, which is a file; the `models` and `systems` that it's offered for | 10,000 |
+| releases | `package`, which is a file; the `models` and `systems` that it's offered for; `released_at`? | 10,000 |
 | incidents | `credential`, `note`?, `evidence`: `{"kind": "unauthorized_signing", "timestamp"?}` or `{"kind": "suspected_theft", "since"}` | 10,000 |
 
 A digest is `md5`, `sha1`, `sha256`, `sha384` or `sha512`. Record only files that have to be signed.
 Once an issuer has revoked a credential, send `PUT /credentials/ID/revocation` with its `cutoff`. It's
 recorded even if it's too late, so look at the reply's `revocation_misses`. That has the sorted ids of the
 credential's incidents that the revocation comes too late for, as an impact judges that.
+
+A release's date is its `released_at`, or else the latest timestamp on its package itself, from any
+authority, or else 0000-01-01T00:00:00Z. A reissue that was recorded before there was a `released_at` has
+none, and so looks as new as its signing. Date it by hand, with a PUT that gives it its original's date.
 
 A system takes a signing's time from its timestamp if it lists that authority, and otherwise uses the
 time of installing. It accepts the signing if that time is within the credential's life and before any
@@ -128,8 +132,8 @@ api GET '/credentials/2020/rescue?with=2027&digest=sha256&authority=Clock%20Co&s
 
 - A stranded pair of model and system is `unrescued`, with a `reason`, if it has `no_release`, or else if
   the new signing is `not_accepted` there. Pairs are sorted by model, and then by system.
-- Any other is rescued by the newest release that's offered for it, whose package itself has the latest
-  timestamp, from any authority. No timestamp counts as oldest, and a tie goes to the id that sorts last.
+- Any other is rescued by the newest release that's offered for it, which is the one with the latest date.
+  A tie goes to the id that sorts last.
 - Each such release is one step. Those with more `rescues` come first, and then they go by id.
 - The plan signs each file that is, or is inside, a step's package and doesn't install on one of that
   step's systems. `after` has the plan's files that are directly inside it. A file is in the first step
@@ -144,6 +148,8 @@ Nothing is remembered for the next question.
 - A skipped model's pair is `unrescued` as `skipped`, unless `no_release` or `not_accepted` applies.
 - But it gets a driver anyway if a remaining step has its system, and a release that's offered for it.
   It's then in the `rescues` of the newest such release's step, and isn't `unrescued`.
+- That may be an older release than its own newest. Once an older release serves a skipped model, the model
+  isn't stranded, so no later plan offers it the newer one.
 
 Once a step's files are signed, an editor sends its `systems` and `files`, with the real signing:
 
@@ -155,8 +161,8 @@ api POST /releases/1.0/reissue '{"suffix": "-r1", "systems": ["win11"],
 
 Each file is copied under its id plus the suffix, with that signing alone. A copy contains the copies of
 the files in its `after`, and the originals of the rest. The reply is a new release, `1.0-r1`, with the
-package's copy, the same models and those systems. The old release stays. Send the steps in order, and
-all with the same suffix. There are two limits:
+package's copy, the same models, those systems, and the old release's date as its `released_at`. The old
+release stays. Send the steps in order, and all with the same suffix. There are two limits:
 
 - Each plan needs a suffix that hasn't been used before. A file that's already recorded under a needed
   copy's id is taken for that copy, so an old suffix can put an unrelated file in a package.
@@ -165,7 +171,7 @@ all with the same suffix. There are two limits:
 
 | Status | When |
 |-|-|
-| 201, 200 | It's recorded. 200 means that all of its records already existed, exactly so |
+| 201, 200 | It's recorded. 200 means that all of its records already existed, exactly so, though its release may lack a `released_at` |
 | 400 | The suffix is empty, a file is repeated, or a new id isn't valid |
 | 422, with the `field` | The credential isn't recorded, or a needed copy is neither recorded nor earlier in `files` (`not_recorded`). A file isn't the package or inside it, an `after` isn't directly inside its file, or the release isn't offered on a system (`not_in_release`) |
 | 409 | A different file or release has one of the new ids (`unchangeable`), or a quota is full |

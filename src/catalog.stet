@@ -9,7 +9,14 @@ part proofs/catalog
 
 pub data ListedFile { id: Text, signings: List<Signing>, inner: List<Size> }
 pub data ListedModel { id: Text, systems: List<Text> }
-pub data ListedRelease { id: Text, package: Size, models: List<Text>, systems: List<Text> }
+
+pub data ListedRelease {
+  id: Text,
+  package: Size,
+  models: List<Text>,
+  systems: List<Text>,
+  released_at: Moment?,
+}
 
 pub type Catalog {
   pub readonly state: ProofOnly<State>,  // what it was built from
@@ -71,6 +78,7 @@ spec fn lists_releases(releases: [ListedRelease], files: [ListedFile], state: St
       and files[release.package].id == row.package
       and release.models == row.models
       and release.systems == row.systems
+      and release.released_at == row.released_at
   }
 
   are_stored and every id: Text {
@@ -114,6 +122,7 @@ pub fn Catalog.of(state: State) -> Catalog {
     package: position_of(positions, release.package),
     models: release.models,
     systems: release.systems,
+    released_at: release.released_at,
   })
 
   Catalog {

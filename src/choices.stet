@@ -3,7 +3,7 @@ import ./catalog { Catalog, ListedFile }
 import ./forecast { Forecast, Need }
 import ./impact
 import ./meaning
-import ./records { Signing }
+import ./records { Signing, release_date }
 import ./survival
 
 pub type Reason = no_release | not_accepted | skipped
@@ -326,19 +326,9 @@ fn oldest_first(catalog: Catalog) -> List<Size> {
   claim has_every_release(result, catalog) and is_oldest_first(result, catalog)
 
   releases = catalog.releases
-  stamps = releases.map(release => latest_stamp(catalog.files[release.package].signings))
-  List.filled_by(releases.size, at => Size(at)).sorted_by(at => (stamps[at], releases[at].id[..]))
-}
+  dates = releases.map(release => {
+    release_date(release.released_at, catalog.files[release.package].signings)
+  })
 
-// In microseconds. Having no timestamp counts as older than having any.
-fn latest_stamp(signings: [Signing]) -> Int {
-  claim every signing in signings {
-    if signing.timestamp is some(stamp) { Int.min_value() < stamp.time.micros() <= result }
-  }
-
-  claim result == Int.min_value() or any signing in signings {
-    signing.timestamp is some(stamp) and stamp.time.micros() == result
-  }
-
-  signings.filter_map(signing => signing.timestamp?.time).max()?.micros() else Int.min_value()
+  List.filled_by(releases.size, at => Size(at)).sorted_by(at => (dates[at], releases[at].id[..]))
 }

@@ -1,3 +1,4 @@
+import time
 import ./meaning { Question }
 import ./records { Id, Model, Release, System, Timestamp }
 import ./samples { add_file, add_release, base_state, day, signing, system }
@@ -43,6 +44,23 @@ test "the newest release has the latest of its package's own timestamps, from an
   unlisted = Timestamp { authority: "Nobody", time: day(46) }
   add_package(edit state, "a", [Signing { ..signing("old", none), timestamp: unlisted }])
   expect choices_for(state) == ["laser win: a"]
+}
+
+test "a release's own date comes before its timestamps, and one with neither is from the year 0" {
+  var state = base_state()
+  add_package(edit state, "a", [signing("old", 40)])
+  add_package(edit state, "m", [signing("old", none)])
+  add_package(edit state, "z", [signing("old", 50)])
+  year_0 = time.parse("0000-01-01T00:00:00Z") else panic("a typo")
+  for (of_a, of_z, newest) in [
+    (day(35), day(34), "a"),
+    (year_0, year_0, "z"),
+    (year_0 + 1us, year_0, "a"),
+  ] {
+    expect state.releases.update("a-laser-win", release => release.released_at = of_a)
+    expect state.releases.update("z-laser-win", release => release.released_at = of_z)
+    expect choices_for(state) == ["laser win: {newest}"]
+  }
 }
 
 test "a tie goes to the id that sorts last" {

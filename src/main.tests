@@ -337,7 +337,7 @@ fn record_for(kind: Kind, name: Name, target: Name) -> Sent {
     }
     :models => Sent { fields: `"name":"Laser","systems":["$"]`, refers_to: ["/systems/$"] }
     :releases => Sent {
-      fields: `"package":"$","models":["$"],"systems":["$"]`,
+      fields: `"package":"$","models":["$"],"systems":["$"],"released_at":"2023-01-01T00:00:00.000Z"`,
       refers_to: ["/files/$", "/models/$", "/systems/$"],
     }
     :incidents => Sent {
@@ -774,7 +774,7 @@ test "recording a plan's steps leaves just its unrescued models stranded" {
     first = send_step("b-1", body)
     expect first.status() == 201
     expect first.body
-      == `{"id":"b-1-r1","package":"b1.exe-r1","models":["b","bx"],"systems":["win11"]}`
+      == `{"id":"b-1-r1","package":"b1.exe-r1","models":["b","bx"],"systems":["win11"],"released_at":"2024-04-01T00:00:00.000Z"}`
     again = send_step("b-1", body)
     expect again.status() == 200 and again.body == first.body
     expect send_step("b-1", body.replace("2026-01-01", "2026-01-02")).status() == 409
@@ -1308,6 +1308,21 @@ test "a PUT sets, changes or drops a release's date" {
   })
 }
 
+test "a step whose release has no date can be repeated, but can't add anything" {
+  with_server(() => {
+    record_theft()
+    shallow = step_body("-r1", `[{"file":"b1.exe","after":[]}]`)
+    expect send_step("b-1", shallow).status() == 201
+    undated = put_release("b-1-r1", "b1.exe-r1", ["b", "bx"], ["win11"])
+    before = files_and_releases()
+
+    again = send_step("b-1", shallow)
+    expect again.status() == 200 and again.body == undated.body
+    expect send_step("b-1", shallow.replace("}]", `},{"file":"b.sys","after":[]}]`)).status() == 409
+    expect files_and_releases() == before
+  })
+}
+
 data FileBody is Json { signings: Signings, contains: Ids }
 
 fn send_records(state: State) {
@@ -1445,6 +1460,11 @@ fn every_time_field() -> List<TimeField> {
       shown_as: "signings.0.timestamp.time",
     },
     TimeField {
+      path: "/releases/b",
+      body: `{"package":"a","models":[],"systems":[],"released_at":"$"}`,
+      shown_as: "released_at",
+    },
+    TimeField {
       path: "/incidents/b",
       body: `{"credential":"a","evidence":{"kind":"unauthorized_signing",` + stamp + "}}",
       shown_as: "evidence.timestamp.time",
@@ -1464,6 +1484,7 @@ test "a record takes just the times that a question does, and shows them as RFC 
   [first, last] = [first_time, last_time].filter_map(text => time.parse(text)) else panic("a typo")
   with_server(() => {
     _ = editor().put("/credentials/a", credential)
+    _ = put_file("a", "a", none)
     for moment in [drawn, first - 1us, first, last, last + 1us] {
       text = "{moment}"
       can_ask = reader().get("/credentials/a/impact?cutoff={text.percent_encode()}").status() == 200

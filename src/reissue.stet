@@ -3,7 +3,7 @@ import error
 import json { Json }
 import ./files { SentFile }
 import ./meaning
-import ./records { File, Id, Ids, Release, Signing }
+import ./records { File, Id, Ids, Release, Signing, release_date }
 import ./releases
 import ./replies
 import ./state { State }
@@ -100,18 +100,23 @@ pub fn record(edit state: State, release_id: Id, step: SentStep) -> Reissued {
     meaning.date_of(state, result.id) == meaning.date_of(old state, release_id)
   }
 
+  claim if succeeds and not result.is_new { identical(state, old state) }
+
   id = copy_id(release_id, step.suffix)
   for signed in step.files { _ = copy_id(signed.file, step.suffix) }
   original = error.found(state.releases.get(release_id))
   check_step(state, original, step)
 
+  released_at = release_date(original.released_at, recorded_file(state, original.package).signings)
   adds_files = add_copies(edit state, step)
   package = copy_id(original.package, step.suffix)
-  release = Release { package, models: original.models, systems: step.systems }
+  release = Release { package, models: original.models, systems: step.systems, released_at }
   releases.check_references(state, release)
   if state.releases.get(id) is some(recorded) {
-    if recorded != release { fail id_is_taken() }
-    return Reissued { id, release, is_new: adds_files }
+    // A step that was recorded before releases had dates can still be repeated.
+    is_undated_repeat = not adds_files and recorded == Release { ..release, released_at: none }
+    if recorded != release and not is_undated_repeat { fail id_is_taken() }
+    return Reissued { id, release: recorded, is_new: adds_files }
   }
 
   state.releases.insert(id, release)
@@ -125,10 +130,13 @@ fn add_copies(edit state: State, step: SentStep) -> Bool {
     every signed in step.files { has_copy(state, signed, step) }
   }
 
+  claim if succeeds and not result { identical(state, old state) }
+
   var is_new = false
   for at, signed in step.files {
     invariant only_adds_files(old state, state) and adds_no_other_file(old state, state, step)
     invariant every i in 0..at { has_copy(state, step.files[i], step) }
+    invariant is_new or identical(state, old state)
 
     file = files.resolve(state, copy_of(state, signed, step))
     id = copy_id(signed.file, step.suffix)
@@ -175,7 +183,7 @@ fn copy_of(state: State, signed: SignedFile, step: SentStep) -> SentFile {
   }
 
   after = Set.of(signed.after)
-  original = inner_files(state, signed.file)
+  original = recorded_file(state, signed.file).contains
 
   // This is a set because the original may already have a copy beside the file that it replaces.
   var inner = Set<Id>()
@@ -205,7 +213,7 @@ fn check_step(state: State, release: Release, step: SentStep) {
       fail misfit("files[{at}].file", "It's neither the release's package nor inside it.")
     }
 
-    inner = Set.of(inner_files(state, signed.file))
+    inner = Set.of(recorded_file(state, signed.file).contains)
     for i, id in signed.after {
       if not inner.has(id) {
         fail misfit("files[{at}].after[{i}]", "It isn't directly inside its file.")
@@ -237,7 +245,7 @@ fn no_copy(field: Str) -> error.Error {
 fn files_within(state: State, package: Id) -> Set<Id> {
   var found = Set.of([package]), unopened: List<Id> = [package]
   while unopened.pop() is some(outer) {
-    for id in inner_files(state, outer) {
+    for id in recorded_file(state, outer).contains {
       if found.has(id) { continue }
       found.add(id)
       unopened.push(id)
@@ -247,8 +255,8 @@ fn files_within(state: State, package: Id) -> Set<Id> {
   found
 }
 
-fn inner_files(state: State, id: Text) -> Ids {
-  claim state.files.row(id) is some(file) and result == file.contains
+fn recorded_file(state: State, id: Text) -> File {
+  claim state.files.row(id) is some(file) and identical(result, file)
 
-  (state.files.get(id) else panic("State.rules keeps each file that's in use")).contains
+  state.files.get(id) else panic("State.rules keeps each file that's in use")
 }

@@ -29,6 +29,7 @@ fn show(_: SignedIn<Text>, request: Request, id: Id) -> Entry<Release> {
 }
 
 fn put(editor: Staff<Text>, request: Request, id: Id, release: Release) -> Response {
+  replies.check_time("released_at", release.released_at)
   database.write(request, editor, (state, _) => {
     check_references(state, release)
     is_new = not state.releases.has(id)
