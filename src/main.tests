@@ -1323,6 +1323,27 @@ test "a step whose release has no date can be repeated, but can't add anything" 
   })
 }
 
+test "a plan's authority has to be one that a system lists, and every other refusal comes first" {
+  with_server(() => {
+    record_theft()
+    mistyped = rescue_query.replace("Clock", "clock")
+    reply = plan_for(mistyped)
+    expect reply.status() == 422
+    expect reply.text_at("error") == "unknown_authority" and reply.text_at("field") == "authority"
+
+    stolen = plan_for(mistyped.replace("new", "old"))
+    expect stolen.status() == 409 and stolen.text_at("error") == "unsafe_replacement"
+    expect plan_for(mistyped.replace("new", "nobody")).text_at("field") == "with"
+    expect plan_for("{mistyped}&skip=nobody").text_at("field") == "skip"
+    expect plan_for("{mistyped}&cutoff=2028-01-01").text_at("field") == "at"
+    expect reader().get("/credentials/nobody/rescue?{mistyped}").status() == 404
+
+    put_new("/systems/lab", `{"accepts":[],"timestamp_authorities":["Lab Clock"]}`)
+    expect plan_for(rescue_query.replace("Clock%20Co", "Lab%20Clock")).status() == 200
+    expect send_step("b-1", step_body("-r1", files_b).replace("Clock", "clock")).status() == 201
+  })
+}
+
 data FileBody is Json { signings: Signings, contains: Ids }
 
 fn send_records(state: State) {
