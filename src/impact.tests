@@ -265,6 +265,16 @@ test "the rescue for each cutoff agrees with the model" (seed: u64) {
       continue
     }
 
+    authorities = state.systems.all().values().flat_map(system => system.timestamp_authorities)
+    if signing.timestamp is some(stamp) and not authorities.has(stamp.authority) {
+      expect rescue.plan(state, question, day(cutoff), signing, skipped) fails error.Error {
+        status: 422,
+        ..,
+      }
+
+      continue
+    }
+
     var plan = rescue.plan(state, question, day(cutoff), signing, skipped)
     files = plan.steps.flat_map(step => step.files)
     for at, planned in files {

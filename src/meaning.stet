@@ -184,6 +184,14 @@ pub spec fn is_safe_replacement(state: State, credential_id: Text) -> Bool {
     and every id: Text { state.incidents.row(id)?.credential != credential_id }
 }
 
+// Whether some system lists the authority of the signing's timestamp, if it has one.
+pub spec fn has_known_authority(state: State, signing: Signing) -> Bool {
+  stamp = signing.timestamp else return true
+  any id: Text {
+    state.systems.row(id) is some(system) and system.timestamp_authorities.has(stamp.authority)
+  }
+}
+
 pub spec fn are_models(state: State, ids: Set<Text>) -> Bool {
   every id in ids { state.models.row(id) is not none }
 }

@@ -25,6 +25,7 @@ test "once a plan is recorded, just its unrescued pairs are stranded, and no rec
 ) {
   set_time_limit(120s)
   before = random_state(seed)
+  authorities = before.systems.all().values().flat_map(system => system.timestamp_authorities)
   question = Question { credential: "old", at: day(8) }
   var rng = random.new(~seed)
   may_skip = each(false, true)
@@ -32,6 +33,7 @@ test "once a plan is recorded, just its unrescued pairs are stranded, and no rec
     signing = random_signing(edit rng)
     if before.credentials.get(signing.credential)?.revoked_from is not none { continue }
     if before.incidents.count_by(it => it.credential, signing.credential) > 0 { continue }
+    if signing.timestamp is some(stamp) and not authorities.has(stamp.authority) { continue }
     skipped = if may_skip { random_skip(edit rng) } else { Set<Text>() }
     plan = rescue.plan(before, question, day(cutoff), signing, skipped)
 

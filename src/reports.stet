@@ -161,15 +161,16 @@ fn rescue_of(
   signing: Signing,
   skipped: Set<Text>,
 ) -> Plan {
-  // It answers for the same times as an impact, and is otherwise refused only for its replacement
-  // or for a skipped model that isn't recorded.
+  // It answers for the same times as an impact, and is otherwise refused only for its replacement,
+  // its authority or a skipped model that isn't recorded.
   claim if state.credentials.row(id) is some(credential) {
     cutoff = given_cutoff else cutoffs.recommend(state, id, credential).cutoff
     at = given_at else max(now, cutoff)
     succeeds
         == (at >= cutoff
           and meaning.are_models(state, skipped)
-          and meaning.is_safe_replacement(state, signing.credential))
+          and meaning.is_safe_replacement(state, signing.credential)
+          and meaning.has_known_authority(state, signing))
       and if succeeds {
         result == rescue.plan(state, Question { credential: id, at }, cutoff, signing, skipped)
       }

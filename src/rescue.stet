@@ -129,7 +129,8 @@ pub fn plan(
 ) -> Plan {
   claim succeeds
     == (meaning.are_models(state, skipped)
-      and meaning.is_safe_replacement(state, signing.credential))
+      and meaning.is_safe_replacement(state, signing.credential)
+      and meaning.has_known_authority(state, signing))
   claim if succeeds {
     result.cutoff == cutoff
       and result.at == question.at
