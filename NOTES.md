@@ -59,6 +59,7 @@ These are the answers that the service gives until the owner says otherwise.
   a release that's no longer offered.
 - A model that has no release for one of its systems is reported as stranded there, with nothing to sign.
 - A plan's `signed_at` may be after its `at`. A revocation makes `with` unsafe even if it's in the future.
+- One system that lists a plan's `authority` is enough. On the others, the new signing has no timestamp.
 - A skipped model never adds a system to a step, even if no more files would have to be signed for it.
 - A skipped model that gets a driver anyway counts toward the order of the steps like any other pair.
 - A `skip` with a model that isn't recorded gets its 422 after any 400 or 404, and before `with` is checked.

@@ -107,7 +107,8 @@ and a plan 35 s.
 A plan supposes a new signing by the credential `with`, timestamped by `authority` at `signed_at`, which
 is a time or a date and defaults to now. `with` may be the credential in question, whose cutoff then
 applies to the new signing too. It gets 422 if it isn't recorded, and 409 `unsafe_replacement` if it has
-an incident or a revocation. To go on with the example:
+an incident or a revocation. If nothing else is wrong, an `authority` that no system lists gets 422
+`unknown_authority`. Files, steps and incidents may name any authority. To go on with the example:
 
 ```sh
 api PUT /credentials/2027 '{"issuer": "Root CA", "valid_from": "2027-01-01T00:00:00Z", "expires_at": "2037-01-01T00:00:00Z"}'

@@ -147,6 +147,7 @@ pub fn plan(
 
   if skipped.any(id => not state.models.has(id)) { fail replies.not_recorded("skip") }
   check_replacement(state, signing.credential)
+  check_authority(state, signing)
 
   catalog = Catalog.of(state)
   forecast = Forecast(catalog, question)
@@ -184,6 +185,21 @@ fn check_replacement(state: State, credential_id: Text) {
     fail error.conflict(
       "The replacement has an incident or a revocation.",
       code: "unsafe_replacement",
+    )
+  }
+}
+
+// A timestamp that no system takes notice of would leave the new drivers to expire with their
+// credential.
+fn check_authority(state: State, signing: Signing) {
+  claim succeeds == meaning.has_known_authority(state, signing)
+
+  stamp = signing.timestamp else return
+  systems = state.systems.all().values()
+  if not systems.any(system => system.timestamp_authorities.has(stamp.authority)) {
+    fail error.with_field(
+      error.new(422, "No system lists it.", code: "unknown_authority"),
+      "authority",
     )
   }
 }
