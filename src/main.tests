@@ -1344,6 +1344,62 @@ test "a plan's authority has to be one that a system lists, and every other refu
   })
 }
 
+fn is_in_the_future(reply: Reply, field: Str) -> Bool {
+  reply.status() == 422
+    and reply.text_at("error") == "in_the_future"
+    and reply.text_at("field") == field
+}
+
+// A file that "new" signed on 2026-01-01, and again at `second`.
+fn signed_again_at(second: Moment) -> Text {
+  first = signing_on("2026-01-01", "new")
+  `{"signings":[` + first + "," + first.replace("2026-01-01T00:00:00Z", "{second}") + "]}"
+}
+
+test "a new file can't have a timestamp that's over a day from now" {
+  with_server(() => {
+    record_theft()
+    far = time.parse("2080-01-01T00:00:00Z") else panic("a typo")
+    field = "signings[1].timestamp.time"
+    for second in [far, Clock.now() + 25h, Clock.now() + 24h + 1s] {
+      expect is_in_the_future(editor().put("/files/f.exe", signed_again_at(second)), field)
+    }
+
+    expect editor().put("/files/f.exe", signed_again_at(Clock.now() + 23h)).status() == 201
+    expect editor().put("/files/g.exe", signed_again_at(Clock.now() + 24h - 1ms)).status() == 201
+
+    // This comes after the other 422s, and before a 409.
+    expect put_file("h.exe", "nobody", "2080-01-01").text_at("field") == "signings[0].credential"
+    expect put_file("h.exe", "new", "2080-01-01", ["nothing"]).text_at("field") == "contains[0]"
+    expect is_in_the_future(editor().put("/files/f.exe", signed_again_at(far)), field)
+  })
+}
+
+test "a plan may suppose a signing in the future, but its step isn't recorded" {
+  with_server(() => {
+    record_models_to_skip()
+    plan = plan_for(rescue_query.replace("2026", "2080"))
+    expect plan.text_at("steps.0.release") == "p-1"
+    before = files_and_releases()
+    body = step_body("-r5", plan.json_at("steps.0.files")).replace("2026", "2080")
+    field = "signing.timestamp.time"
+    expect is_in_the_future(send_step("p-1", body), field)
+
+    // This comes after the other 422s and before a 409, even if the step has no files.
+    expect send_step("p-1", body.replace("win11", "win7")).text_at("field") == "systems[0]"
+    expect send_step("p-1", step_body("-r5", "[]").replace("2026", "2080")).text_at("field")
+      == "files"
+    for signed in [files_b, "[]"] {
+      expect is_in_the_future(
+        send_step("b-1", step_body("-r1", signed).replace("2026", "2080")),
+        field,
+      )
+    }
+
+    expect files_and_releases() == before
+  })
+}
+
 data FileBody is Json { signings: Signings, contains: Ids }
 
 fn send_records(state: State) {
