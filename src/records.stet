@@ -47,6 +47,11 @@ pub data Timestamp { authority: Label, time: Moment }
 pub data Signing { credential: Id, digest: Digest, timestamp: Timestamp? = none }
 pub type Signings = List<Signing> where it.size <= 8, "must have at most 8 signings"
 
+// A day's grace allows for clocks and time zones that differ.
+pub fn Signing.is_in_the_future(self, now: Moment) -> Bool {
+  @timestamp is some(stamp) and stamp.time > now + 24h
+}
+
 // A file that has to be signed. `contains` lists the files that it requires, which makes it a
 // package. `level` is 0 if there are none, and otherwise one more than the highest of theirs.
 pub data File { signings: Signings, contains: Ids, level: Size }

@@ -193,6 +193,20 @@ pub State is saved_state.Stored {
     )
     proved require kept_files_resolve
 
+    // This is only about new files, since one that's older than the rule stays.
+    saved_at = tx.now
+    files_are_timely = files.all_new_values(
+      before.files,
+      file => file.signings,
+      signings => {
+        signings.all(signing => not signing.is_in_the_future(saved_at))
+      },
+    )
+
+    kept_files_are_timely =
+      tx.keeps_rule("a new file has no timestamp in the future", files_are_timely)
+    proved require kept_files_are_timely
+
     models_resolve = models.all_new_values(
       before.models,
       model => model.systems,

@@ -1,6 +1,6 @@
 // These tests break each rule in `State.rules` on purpose. The routes never do, so nothing else
 // would notice if a rule were weakened or removed.
-import ./records { Id, Signing, SuspectedTheft }
+import ./records { Id, Signing, SuspectedTheft, Timestamp }
 
 fn signed_file(credential: Id, take contains: List<Id>, level: Size) -> File {
   File { signings: [Signing { credential, digest: :sha256 }], contains, level }
@@ -38,6 +38,7 @@ fn sample_state() -> State {
   state.files.put("driver", signed_file("used", [], 0))
   state.files.put("package", signed_file("used", ["driver"], 1))
   state.files.put("released", signed_file("used", [], 0))
+  state.files.put("ahead", stamped_file(Moment.epoch() + 999h))
   for id in ["of_model", "of_release", "spare"] {
     state.systems.put(id, System { accepts: [], timestamp_authorities: [] })
   }
@@ -70,6 +71,19 @@ test "a new file refers to what's recorded, and is above all that it contains" {
   expect not is_allowed(state => state.files.put("new", signed_file("used", ["new"], 2)))
   expect not is_allowed(state => state.files.put("new", signed_file("used", ["unknown"], 2)))
   expect not is_allowed(state => state.files.put("new", signed_file("unknown", [], 0)))
+}
+
+fn stamped_file(time: Moment) -> File {
+  plain = Signing { credential: "used", digest: :sha256 }
+  stamped = Signing { ..plain, timestamp: Timestamp { authority: "Nobody", time } }
+  File { signings: [plain, stamped], contains: [], level: 0 }
+}
+
+test "a new file's timestamps are at most a day ahead, and an older file's may be any" {
+  expect is_allowed(state => state.files.put("new", stamped_file(Moment.epoch() + 24h)))
+  expect not is_allowed(state => state.files.put("new", stamped_file(Moment.epoch() + 24h + 1us)))
+  expect is_allowed(state => state.files.put("new", signed_file("used", ["ahead"], 1)))
+  expect is_allowed(state => state.files.remove("ahead"))
 }
 
 test "nothing that a file refers to is removed" {
