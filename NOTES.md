@@ -75,6 +75,10 @@ These are the answers that the service gives until the owner says otherwise.
 - A copy's `contains` keeps the original's order. If the original has both a file in `after` and that file's
   copy, the new package has the copy once.
 - A list's `from` has to be a page's `next`. Anything else, even an id, gets the first page.
+- `in_the_future` comes after a file's other 422s and before any 409, so a different file under a taken id
+  gets it too. So does a step that's already recorded. Exactly 24 hours ahead is allowed.
+- A stored timestamp counts as it is, even if it's in the future. To correct the date that it gives a
+  release, PUT a `released_at`.
 - A time has to be in the years 0 to 9999 in UTC (400). It's kept to the microsecond.
 - Ids, issuers and authorities are compared exactly, including their case.
 - An id has up to 100 letters, digits, dots, underscores and hyphens, and a path with any other gets 404.

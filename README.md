@@ -73,6 +73,10 @@ Once an issuer has revoked a credential, send `PUT /credentials/ID/revocation` w
 recorded even if it's too late, so look at the reply's `revocation_misses`. That has the sorted ids of the
 credential's incidents that the revocation comes too late for, as an impact judges that.
 
+A new file with a timestamp more than 24 hours after now gets 422 `in_the_future`, with that time's `field`.
+One that's already stored stays, and the same PUT of it still gets 200. An incident's times, a `released_at`
+and a plan's `signed_at` may be in the future.
+
 A release's date is its `released_at`, or else the latest timestamp on its package itself, from any
 authority, or else 0000-01-01T00:00:00Z. A reissue that was recorded before there was a `released_at` has
 none, and so looks as new as its signing. Date it by hand, with a PUT that gives it its original's date.
@@ -174,7 +178,7 @@ release stays. Send the steps in order, and all with the same suffix. There are 
 |-|-|
 | 201, 200 | It's recorded. 200 means that all of its records already existed, exactly so, though its release may lack a `released_at` |
 | 400 | The suffix is empty, a file is repeated, or a new id isn't valid |
-| 422, with the `field` | The credential isn't recorded, or a needed copy is neither recorded nor earlier in `files` (`not_recorded`). A file isn't the package or inside it, an `after` isn't directly inside its file, or the release isn't offered on a system (`not_in_release`) |
+| 422, with the `field` | The credential isn't recorded, or a needed copy is neither recorded nor earlier in `files` (`not_recorded`). A file isn't the package or inside it, an `after` isn't directly inside its file, or the release isn't offered on a system (`not_in_release`). Failing those, the timestamp is more than 24 hours after now (`in_the_future`) |
 | 409 | A different file or release has one of the new ids (`unchangeable`), or a quota is full |
 
 The body may have 64 MiB, which fits the largest step that the quotas allow. That has 50,000 files, and

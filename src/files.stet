@@ -31,13 +31,17 @@ fn put(editor: Staff<Text>, request: Request, id: Id, sent: SentFile) -> Respons
     replies.check_time("signings[{at}].timestamp.time", signing.timestamp?.time)
   }
 
-  database.write(request, editor, (state, _) => {
+  database.write(request, editor, (state, tx) => {
     file = resolve(state, sent)
-    if state.files.get(id) is some(recorded) {
-      if recorded != file { fail replies.unchangeable() }
-      return replies.saved(id, file, false)
+    recorded = state.files.get(id)
+    if recorded == file { return replies.saved(id, file, false) }
+
+    now = tx.now
+    if file.signings.find_where(signing => signing.is_in_the_future(now)) is some(at) {
+      fail replies.in_the_future("signings[{at}].timestamp.time")
     }
 
+    if recorded is not none { fail replies.unchangeable() }
     state.files.insert(id, file)
     replies.saved(id, file, true)
   })

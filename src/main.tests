@@ -5,7 +5,9 @@ import tasks
 import time
 import server/access_test { Customer }
 import server/request_search
-import server/scenarios { Reply, TestClient, anonymous, as_user, kill, power_loss, start, wait }
+import server/scenarios {
+  Reply, TestClient, anonymous, as_user, kill, move_clock, power_loss, start, wait,
+}
 import ./catalog { Catalog }
 import ./coverage
 import ./cutoffs
@@ -1375,6 +1377,22 @@ test "a new file can't have a timestamp that's over a day from now" {
   })
 }
 
+test "a stored file that's stamped in the future stays, and can be sent again" {
+  with_server(() => {
+    record_theft()
+    move_clock(240h)
+    body = signed_again_at(Clock.now())
+    put_new("/files/f.exe", body)
+    kill()
+    move_clock(-240h)
+    start([])
+
+    expect editor().put("/files/g.exe", body).text_at("error") == "in_the_future"
+    expect editor().put("/files/f.exe", body).status() == 200
+    expect put_file("f.cab", "new", "2026-01-01", ["f.exe"]).status() == 201
+  })
+}
+
 test "a plan may suppose a signing in the future, but its step isn't recorded" {
   with_server(() => {
     record_models_to_skip()
@@ -1457,6 +1475,7 @@ test "each report over HTTP is the proved answer" (
     var state = random_state_without_incidents(seed)
     spare = Credential { issuer: "new", valid_from: samples.day(1), expires_at: samples.day(8) }
     state.credentials.put("spare", spare)
+    wait(24h)  // The latest timestamp is on day 7, which is then less than a day ahead.
     send_records(state)
     for i, id in credential_ids {
       report_signing(edit state, "against-{id}", id, signed_days[i])
@@ -1569,7 +1588,10 @@ test "a record takes just the times that a question does, and shows them as RFC 
       for field in every_time_field() {
         reply = editor().put(field.path, field.body.replace("$", text))
         has_no_life = field.body.contains(text)  // It would expire just as it became valid.
-        if can_ask and not has_no_life {
+        if can_ask and field.path == "/files/b" and moment > Clock.now() + 24h {
+          expect is_in_the_future(reply, "signings[0].timestamp.time")
+          expect editor().delete(field.path).status() == 404
+        } else if can_ask and not has_no_life {
           expect reply.status() == 201 and moment_at(reply, field.shown_as) == moment
           expect editor().delete(field.path).status() == 204
         } else {

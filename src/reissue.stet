@@ -91,9 +91,10 @@ spec fn adds_no_other_file(before: State, after: State, step: SentStep) -> Bool 
 }
 
 // This can fail after it has added some records, so call it in a change, which then saves nothing.
-pub fn record(edit state: State, release_id: Id, step: SentStep) -> Reissued {
+pub fn record(edit state: State, release_id: Id, step: SentStep, now: Moment) -> Reissued {
   claim keeps_records(old state, state)
   claim if succeeds { records_step(old state, state, result.id, release_id, step) }
+  claim if step.signing.is_in_the_future(now) { fails }
 
   // Signing a release again makes it neither newer nor older.
   claim if succeeds and result.is_new {
@@ -106,6 +107,7 @@ pub fn record(edit state: State, release_id: Id, step: SentStep) -> Reissued {
   for signed in step.files { _ = copy_id(signed.file, step.suffix) }
   original = error.found(state.releases.get(release_id))
   check_step(state, original, step)
+  if step.signing.is_in_the_future(now) { fail replies.in_the_future("signing.timestamp.time") }
 
   released_at = release_date(original.released_at, recorded_file(state, original.package).signings)
   adds_files = add_copies(edit state, step)

@@ -40,7 +40,8 @@ test "once a plan is recorded, just its unrescued pairs are stranded, and no rec
     var state = copy before
     for is_first_time in [true, false] {
       for step in plan.steps {
-        expect record(edit state, step.release, as_sent(step, signing)).is_new == is_first_time
+        expect record(edit state, step.release, as_sent(step, signing), day(8)).is_new
+          == is_first_time
       }
     }
 
@@ -79,7 +80,7 @@ test "however often a release is signed again, it keeps its date" (seed: u64) {
         files: [SignedFile { file: original.package, after: [] }],
       }
 
-      id = record(edit state, id, step).id
+      id = record(edit state, id, step, day(8)).id
       expect state.releases.get(id)?.released_at == date
     }
   }

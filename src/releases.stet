@@ -54,8 +54,8 @@ fn delete(editor: Staff<Text>, request: Request, id: Id) -> Response {
 
 fn record_step(editor: Staff<Text>, request: Request, id: Id, step: SentStep) -> Response {
   replies.check_time("signing.timestamp.time", step.signing.timestamp?.time)
-  database.write(request, editor, (state, _) => {
-    reissued = reissue.record(edit state, id, step)
+  database.write(request, editor, (state, tx) => {
+    reissued = reissue.record(edit state, id, step, tx.now)
     replies.saved(reissued.id, reissued.release, reissued.is_new)
   })
 }

@@ -41,6 +41,14 @@ pub fn check_time(field: Str, sent: Moment?) {
   }
 }
 
+// `field` is the place in the request's body that has the timestamp's time.
+pub fn in_the_future(field: Str) -> error.Error {
+  error.with_field(
+    error.new(422, "It's more than 24 hours from now.", code: "in_the_future"),
+    field,
+  )
+}
+
 pub fn unchangeable() -> error.Error {
   error.conflict("It can't change. Record this under a new id.", code: "unchangeable")
 }
