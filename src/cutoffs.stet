@@ -104,14 +104,32 @@ pub spec fn is_theft_cutoff(state: State, credential_id: Text, cutoff: Moment) -
 pub fn theft_cutoffs(state: State) -> Map<Text, Moment> {
   claim has_theft_cutoffs(result, state)
 
+  credentials = state.credentials.all().to_list()
   var found = Map<Text, Moment>()
-  for (id, credential) in state.credentials.all().to_list() {
-    if state.incidents.count_by(it => it.credential, id) > 0 {
-      found[id] = recommend(state, id, credential).cutoff
+  for done, (id, credential) in credentials {
+    invariant every key, cutoff in found { is_theft_cutoff(state, key, cutoff) }
+    invariant every i in 0..done {
+      every cutoff: Moment {
+        if is_theft_cutoff(state, credentials[i].0, cutoff) {
+          found.get(credentials[i].0) == cutoff
+        }
+      }
     }
+
+    if theft_cutoff(state, id, credential) is some(cutoff) { found[id] = cutoff }
   }
 
   found
+}
+
+fn theft_cutoff(state: State, credential_id: Text, credential: Credential) -> Moment? {
+  proved require state.credentials.row(credential_id) == credential
+  claim every cutoff: Moment {
+    (result == cutoff) == is_theft_cutoff(state, credential_id, cutoff)
+  }
+
+  if state.incidents.count_by(it => it.credential, credential_id) == 0 { return none }
+  recommend(state, credential_id, credential).cutoff
 }
 
 pub spec fn has_theft_cutoffs(found: Map<Text, Moment>, state: State) -> Bool {
@@ -126,10 +144,28 @@ pub data OtherCutoff is Json { credential: Text, cutoff: Moment }
 pub fn other_cutoffs(state: State, credential_id: Text) -> List<OtherCutoff> {
   claim lists_others(result, state, credential_id)
 
-  theft_cutoffs(state)
-    .map((credential, cutoff) => OtherCutoff { credential, cutoff })
-    .filter(other => other.credential != credential_id)
-    .sorted_by(other => other.credential[..])
+  found = theft_cutoffs(state)
+  var others = found.map((credential, cutoff) => OtherCutoff { credential, cutoff })
+  prove every other: OtherCutoff {
+    others.has(other) == (found.get(other.credential) == other.cutoff)
+  }
+
+  others.retain(other => other.credential != credential_id)
+  others.sort_by(other => other.credential[..])
+  prove every other: OtherCutoff {
+    others.has(other)
+      == (other.credential != credential_id and found.get(other.credential) == other.cutoff)
+  }
+
+  prove every later in 0..others.size {
+    every earlier in 0..later { others[earlier].credential != others[later].credential }
+  }
+
+  prove every later in 0..others.size {
+    every earlier in 0..later { others[earlier].credential < others[later].credential }
+  }
+
+  others
 }
 
 // Whether `listed` has just the other credentials that have an incident, in order of id.
@@ -140,7 +176,9 @@ pub spec fn lists_others(listed: [OtherCutoff], state: State, credential_id: Tex
         and is_theft_cutoff(state, other.credential, other.cutoff))
   }
 
-  is_exact and every at in 1..listed.size { listed[at - 1].credential < listed[at].credential }
+  is_exact and every later in 0..listed.size {
+    every earlier in 0..later { listed[earlier].credential < listed[later].credential }
+  }
 }
 
 // Returns the ids of the incidents that a proposed cutoff comes too late for. A recorded revocation
