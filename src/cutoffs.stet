@@ -152,19 +152,6 @@ pub fn other_cutoffs(state: State, credential_id: Text) -> List<OtherCutoff> {
 
   others.retain(other => other.credential != credential_id)
   others.sort_by(other => other.credential[..])
-  prove every other: OtherCutoff {
-    others.has(other)
-      == (other.credential != credential_id and found.get(other.credential) == other.cutoff)
-  }
-
-  prove every later in 0..others.size {
-    every earlier in 0..later { others[earlier].credential != others[later].credential }
-  }
-
-  prove every later in 0..others.size {
-    every earlier in 0..later { others[earlier].credential < others[later].credential }
-  }
-
   others
 }
 

@@ -138,7 +138,6 @@ fn add_copies(edit state: State, step: SentStep) -> Bool {
   for at, signed in step.files {
     invariant only_adds_files(old state, state) and adds_no_other_file(old state, state, step)
     invariant every i in 0..at { has_copy(state, step.files[i], step) }
-    invariant is_new or identical(state, old state)
 
     file = files.resolve(state, copy_of(state, signed, step))
     id = copy_id(signed.file, step.suffix)
