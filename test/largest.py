@@ -2,6 +2,7 @@
 """Fills the built server to its quotas, and checks each report against what the records imply.
 
 Every release is offered on all 50 systems and breaks, so the reports are as long as they can be.
+The reports are asked for again with the quotas for credentials and incidents full.
 A second server then records the largest step of a rescue that the quotas allow.
 With --worst, the ids and each system's table are as long as they can be too.
 """
@@ -12,6 +13,8 @@ IS_WORST = "--worst" in sys.argv
 TOKEN = "ann-0123456789abcdef"
 SYSTEMS, MODELS, RELEASES, FILES = 50, 5_000, 10_000, 100_000
 LEAVES = FILES - RELEASES
+CREDENTIALS, INCIDENTS = 1_000, 10_000
+LIFE = {"valid_from": "2020-01-01T00:00:00Z", "expires_at": "2100-01-01T00:00:00Z"}
 local = threading.local()
 
 
@@ -35,9 +38,9 @@ def put_all(table, kind, numbers, record):
         list(pool.map(lambda n: call("PUT", f"/{table}/{name(kind, n)}", record(n), 201), numbers))
 
 
-def report(path):
+def report(path, credential=0):
     started = time.monotonic()
-    text = call("GET", f"/credentials/{name('c', 0)}/{path}")
+    text = call("GET", f"/credentials/{name('c', credential)}/{path}")
     print(f"{path[:24]}: {time.monotonic() - started:.1f} s, {len(text) >> 20} MiB", flush=True)
     return json.loads(text)
 
@@ -60,9 +63,8 @@ def fill_tables():
         "accepts": [{"issuer": issuer(row), "digest": "sha256"} for row in rows],
         "timestamp_authorities": [issuer(row) for row in rows],
     }
-    life = {"valid_from": "2020-01-01T00:00:00Z", "expires_at": "2100-01-01T00:00:00Z"}
     systems = [name("s", n) for n in range(SYSTEMS)]
-    put_all("credentials", "c", [0, 1], lambda _: {"issuer": issuer(49), **life})
+    put_all("credentials", "c", [0, 1], lambda _: {"issuer": issuer(49), **LIFE})
     put_all("systems", "s", range(SYSTEMS), lambda _: table)
     call("PUT", "/systems/one-too-many", table, 409)
     return systems
@@ -106,8 +108,8 @@ def check_reports():
     assert sum(len(step["loses"]["stranded_models"]) for step in steps) == MODELS * SYSTEMS
 
 
-def plan_rescue(more=""):
-    return report(f"rescue?{more}cutoff=2020-01-01&with={name('c', 1)}&digest=sha256&authority={issuer(49)}")
+def plan_rescue(more="", credential=0):
+    return report(f"rescue?{more}cutoff=2020-01-01&with={name('c', 1)}&digest=sha256&authority={issuer(49)}", credential)
 
 
 def record_step(step, status):
@@ -117,6 +119,40 @@ def record_step(step, status):
     text = call("POST", f"/releases/{step['release']}/reissue", body, status)
     print(f"reissue of {len(step['files'])} files: {status}, {time.monotonic() - started:.1f} s", flush=True)
     return text
+
+
+def check_thefts():
+    """Every credential but the replacement is stolen, and the signer has all the other incidents."""
+    vars(local).clear()  # The server may have closed this thread's idle connection.
+    put_all("credentials", "c", range(2, CREDENTIALS), lambda _: {"issuer": issuer(49), **LIFE})
+    stolen = lambda n: n if 2 <= n < CREDENTIALS else 0
+    put_all("incidents", "i", range(INCIDENTS), lambda n: {
+        "credential": name("c", stolen(n)),
+        "evidence": {"kind": "suspected_theft", "since": "2020-01-01T00:00:00Z"},
+        "note": "n" * 2000,
+    })
+
+    missed = [name("i", n) for n in range(INCIDENTS) if stolen(n) == 0]
+    revoked = call("PUT", f"/credentials/{name('c', 0)}/revocation", {"cutoff": "2021-01-01T00:00:00Z"}, 201)
+    assert json.loads(revoked)["revocation_misses"] == missed
+    assert report("recommendation")["revocation_misses"] == missed
+
+    # Credential 2 has signed nothing, so all that's lost is lost to the signer's theft.
+    others = [
+        {"credential": name("c", n), "cutoff": "2020-01-01T00:00:00.000Z"}
+        for n in [0, *range(3, CREDENTIALS)]
+    ]
+    impact = report("impact", 2)
+    assert impact["other_cutoffs"] == others
+    assert sum(row["has_driver_today"] for row in impact["stranded_models"]) == MODELS * SYSTEMS
+
+    timeline = report("timeline", 2)
+    assert timeline["other_cutoffs"] == others
+    assert len(timeline["regardless"]["stranded_models"]) == MODELS * SYSTEMS
+
+    plan = plan_rescue(credential=2)
+    assert plan["other_cutoffs"] == others
+    assert sum(len(step["rescues"]) for step in plan["steps"]) == MODELS * SYSTEMS
 
 
 def check_full_quotas():
@@ -141,6 +177,8 @@ def check_full_quotas():
         for model in range(149, 300)
         for system in range(SYSTEMS)
     ]
+
+    check_thefts()
 
 
 def check_largest_step():
