@@ -1418,6 +1418,19 @@ test "a plan may suppose a signing in the future, but its step isn't recorded" {
   })
 }
 
+test "when a revocation and an earlier theft are recorded at once, the theft is named" {
+  with_server(() => {
+    put_new("/credentials/old", credential)
+    replies = simulate(only: [], () => tasks.map_index(2, i => {
+      if i == 0 { return put_revocation("old", "2026-01-01") }
+      signed_in("bo").put("/incidents/malware", unauthorized("old", "2024-01-01"))
+    }))
+
+    expect replies.all(reply => reply.status() == 201)
+    expect recommendation_for("old").json_at("revocation_misses") == `["malware"]`
+  })
+}
+
 data FileBody is Json { signings: Signings, contains: Ids }
 
 fn send_records(state: State) {
