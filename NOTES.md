@@ -28,6 +28,7 @@ These are the answers that the service gives until the owner says otherwise.
 14. A recorded revocation that leaves a known unauthorized signing valid always has that incident in
     `revocation_misses`.
 15. A step's new release has the same date as its original.
+16. No file is added with a timestamp more than 24 hours after now.
 
 ## Other rules
 - A signing made exactly at a cutoff or an expiry doesn't survive it.

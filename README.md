@@ -195,7 +195,13 @@ Proved of the answers, for any stored records. src/meaning.stet defines the term
   unauthorized signings, at any time after the signing was reported. That cutoff is the earliest of the
   expiry, a recorded revocation and the incidents' times.
 - `incidents_not_covered` has exactly the credential's incidents that a cutoff comes too late for, so it's
-  empty for the recommended cutoff. Any other unauthorized signing by it is shut out in the same way.
+  empty for the recommended cutoff. Each recorded unauthorized signing that it leaves out is shut out in
+  the same way.
+- `revocation_misses` has exactly the incidents that the recorded revocation comes too late for. A recorded
+  unauthorized signing that the revocation leaves valid, at any time after it was reported, is always in it.
+- `other_cutoffs` has exactly the other credentials that have an incident, each with its recommended cutoff.
+  No impact, timeline or plan relies on a signing that one of those would shut out at the time `at`, except
+  in the marks for today, which go by the recorded revocations alone.
 - An impact has exactly the stranded models and the broken releases, each marked with whether it works
   today. Its `cutoff` and `at` default as described, and a well-formed question is refused only if the
   credential is missing or `at` is before the cutoff.
@@ -205,9 +211,9 @@ Proved of the answers, for any stored records. src/meaning.stet defines the term
 - For every cutoff, the timeline shows exactly the models and releases that are lost at the time `at`,
   latest step first. A cutoff after `at` may lose more once it takes effect.
 - `coverage` has exactly the files, releases and models that the credential vouches for.
-- A plan has exactly the stranded pairs of model and system. Its `cutoff`, `at` and
-  `incidents_not_covered` are an impact's.
-- Each pair is rescued by its newest release, as defined under Rescues, or has the right reason why not.
+- A plan has exactly the stranded pairs of model and system. Its `cutoff`, `at`, `incidents_not_covered`
+  and `other_cutoffs` are an impact's.
+- Each pair is rescued by its newest release, by the dates under Records, or has the right reason why not.
   A skipped model is the exception: it's rescued only where another model's step serves it too, which may
   be with an older release.
 - A plan signs exactly the files described under Rescues, each once, in the first step that reaches it,
@@ -215,16 +221,20 @@ Proved of the answers, for any stored records. src/meaning.stet defines the term
 - Each step, and each file that's signed, is needed by a stranded model that isn't skipped. Such a model
   gets the same release on each system, or the same reason, as it does without `skip`.
 - A plan never signs with a credential that has an incident or a revocation. A well-formed question is
-  refused only for that, for a `with` or a skipped model that isn't recorded, or where an impact would be.
+  refused exactly for that, for a `with` or a skipped model that isn't recorded, for an `authority` that no
+  system lists, or where an impact would be. Which refusal comes first is only tested.
 
 Proved of recording a step:
 - It never changes an existing record. If it's accepted, its copies and its release are as described
-  under Rescues, and it adds nothing else.
+  under Rescues, apart from `released_at`, and it adds nothing else.
+- If it adds any record, its release has the same date as the original. That the date is shown as
+  `released_at` is only tested.
+- It's refused if its timestamp is more than 24 hours after now.
 - Once all of a plan's steps are accepted, the same cutoff and `at` strand exactly the pairs in
   `unrescued`, with or without `skip`. The steps have to be sent in order, with one suffix, no other change
   meanwhile, and the very signing that the plan supposed, down to its time.
 
-Which steps are accepted, and with what status, is only tested. Even under an unused suffix, a plan's step
+Which other steps are accepted, and every status, is only tested. Even under an unused suffix, a plan's step
 is refused if a new id is taken or too long, or a quota is full. A step isn't checked against a plan, so it's
 accepted even if its credential has an incident or it won't install. If the real signing differs from the
 plan's, ask for the impact again.
@@ -232,6 +242,8 @@ plan's, ask for the impact again.
 Proved of every route:
 - It needs a sign-in, except for /healthz, and it needs an editor if it writes.
 - It never leaves a record referring to a missing one, or a file inside itself.
+- It never adds a file with a timestamp more than 24 hours after now. That an earlier one is taken is only
+  tested.
 - It never edits a recorded file or incident, or moves a revocation later. It may delete any of them.
   That only a DELETE does so, and that a credential's PUT keeps its revocation, are only tested.
 
@@ -244,13 +256,14 @@ Where the proofs stop:
   read, and a time that it couldn't write as RFC 3339.
 - They don't show that a request gets an answer, without a panic or running out of time or memory. That's
   tested by generated requests, and with the quotas full.
-- Only three lists are proved to be in order and free of repeats: the repair list, a plan's files and the
-  timeline's steps. The rest are only tested, including which of a plan's steps comes first, and that it
-  has each pair and each release just once.
+- Only four lists are proved to be in order and free of repeats: the repair list, a plan's files, the
+  timeline's steps and `other_cutoffs`. The rest are only tested, including `revocation_misses`, which of a
+  plan's steps comes first, and that it has each pair and each release just once.
 
 Checked at run time: the quotas, and on every report, that each file comes after those inside it and
 that the files and credentials it reads exist. If not, the request fails.
 
-Also tested: the impact, the timeline and the plan against a slow model, which token gives which role,
-callers who act at once, and that through crashes, power failures and a full disk an acknowledged record
-of any kind survives, and a step is recorded whole or not at all.
+Also tested: the impact, the timeline and the plan against a slow model, the reply to a revocation after
+any order of incidents, which token gives which role, callers who act at once, and that through crashes,
+power failures and a full disk an acknowledged record of any kind survives, and a step is recorded whole
+or not at all.
