@@ -138,6 +138,25 @@ pub fn Catalog.of(state: State) -> Catalog {
   }
 }
 
+// Whether the file at `position` is the one at `package`, or is inside it.
+pub spec fn Catalog.is_within(self, position: Int, package: Int) -> Bool {
+  file = @files.get(position) else return false
+  outer = @files.get(package) else return false
+  meaning.is_within(@state, file.id, outer.id)
+}
+
+// Returns the ids of the files that are directly inside the one at `position`, and in `among`.
+pub fn Catalog.inner_ids(self, position: Size, among: Set<Size>) -> List<Text> {
+  require position < @files.size
+  claim every id: Text {
+    result.has(id)
+      == (meaning.inner_files(@state, @files[position].id).has(id)
+        and any at in 0..@files.size { among.has(at) and @files[at].id == id })
+  }
+
+  @files[position].inner.filter(at => among.has(at)).map(at => @files[at].id)
+}
+
 fn position_of(positions: Map<Text, Size>, id: Str) -> Size {
   positions.get(id) else panic("State.rules keeps each file that's in use, at a lower level")
 }

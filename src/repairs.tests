@@ -1,3 +1,4 @@
+import ./catalog { Catalog }
 import ./meaning { Question }
 import ./records { System }
 import ./samples { add_file, add_release, base_state, day, signing, system }

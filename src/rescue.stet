@@ -7,7 +7,6 @@ import ./cutoffs { OtherCutoff }
 import ./forecast { Forecast, Need }
 import ./meaning { Question }
 import ./records { Signing }
-import ./repairs
 import ./replies
 import ./signing_order { Goal, PlannedFile }
 import ./state { State }
@@ -263,7 +262,7 @@ fn steps_for(forecast: Forecast, cutoff: Moment, chosen: [Chosen]) -> List<Step>
   prove every number, step in steps {
     every at in 0..listed.size {
       step.needs(listed[at].id, state, forecast.question, cutoff)
-        == (repairs.is_within(forecast.catalog, at, goals[number].package)
+        == (forecast.catalog.is_within(at, goals[number].package)
           and any id in goals[number].systems { not forecast.installs(id, at, cutoff) })
     }
   }

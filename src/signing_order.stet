@@ -1,9 +1,9 @@
 // Which files a rescue signs again, and in which of its steps.
 import json { Json }
+import ./breakage
 import ./catalog { Catalog }
 import ./forecast { Forecast }
 import ./meaning
-import ./repairs
 import ./state { State }
 
 part proofs/signing_order
@@ -81,7 +81,7 @@ spec fn is_needed_on(
   system_id: Text,
 ) -> Bool {
   not forecast.installs(system_id, position, cutoff) and any goal in goals {
-    goal.systems.has(system_id) and repairs.is_within(forecast.catalog, position, goal.package)
+    goal.systems.has(system_id) and forecast.catalog.is_within(position, goal.package)
   }
 }
 
@@ -104,16 +104,20 @@ pub fn list(forecast: Forecast, cutoff: Moment, goals: [Goal]) -> List<List<Plan
   planned = broken_files(forecast, cutoff, goals)
   first = first_steps(catalog, goals, planned)
   positions = by_step(first, planned, goals.size)
-  steps = positions.map(step => step.map(at => PlannedFile {
-    file: catalog.files[at].id,
-    after: repairs.planned_inside(catalog, at, planned),
-  }))
+  steps = positions.map(step => step.map(at => file_at(catalog, at, planned)))
 
   prove spells_out(steps, positions, catalog, planned)
   proof signs_what_is_planned(steps, positions, catalog, first, planned)
   proof inner_files_lead(steps, positions, catalog, goals, first, planned)
   proof each_step_builds_its_package(steps, positions, catalog, goals, first, planned)
   steps
+}
+
+fn file_at(catalog: Catalog, position: Size, planned: Set<Size>) -> PlannedFile {
+  require position < catalog.files.size
+  claim is_file_at(result, catalog, position, planned)
+
+  PlannedFile { file: catalog.files[position].id, after: catalog.inner_ids(position, planned) }
 }
 
 fn broken_files(forecast: Forecast, cutoff: Moment, goals: [Goal]) -> Set<Size> {
@@ -132,7 +136,7 @@ fn broken_files(forecast: Forecast, cutoff: Moment, goals: [Goal]) -> Set<Size> 
 
     packages =
       goals.filter_map(goal => if goal.systems.has(system_id) { goal.package } else { none })
-    marks = repairs.mark_broken_in(forecast, packages, system_id, cutoff)
+    marks = breakage.mark_within(forecast, packages, system_id, cutoff)
     prove every at in 0..marks.size {
       marks[at] == is_needed_on(forecast, cutoff, goals, at, system_id)
     }

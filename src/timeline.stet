@@ -15,11 +15,13 @@ pub data Timeline is Json {
   recommended: Recommendation,
   other_cutoffs: List<OtherCutoff>,
   regardless: Losses,
-  steps: List<Step>,
+  steps: List<Threshold>,
 }
 
 pub data Losses { stranded_models: List<Need> = [], broken_releases: List<Offer> = [] }
-pub data Step { cutoff: Moment, loses: Losses }
+
+// What's lost by this cutoff and every earlier one, but by no later one.
+pub data Threshold { cutoff: Moment, loses: Losses }
 
 pub fn build(state: State, credential: Credential, question: Question) -> Timeline {
   claim result.at == question.at
@@ -120,7 +122,7 @@ fn group(
   (regardless, by_cutoff)
 }
 
-fn latest_first(by_cutoff: Map<Moment, Losses>) -> List<Step> {
+fn latest_first(by_cutoff: Map<Moment, Losses>) -> List<Threshold> {
   claim every later in 0..result.size {
     every earlier in 0..later { result[earlier].cutoff > result[later].cutoff }
   }
@@ -130,7 +132,7 @@ fn latest_first(by_cutoff: Map<Moment, Losses>) -> List<Step> {
     by_cutoff.get(cutoff) is none or any step in result { step.cutoff == cutoff }
   }
 
-  var steps = by_cutoff.map((cutoff, loses) => Step { cutoff, loses })
+  var steps = by_cutoff.map((cutoff, loses) => Threshold { cutoff, loses })
   steps.sort_by_int(step => -step.cutoff.micros())
   steps
 }

@@ -1,5 +1,5 @@
 // Why marking one level at a time reaches every broken file.
-part of repairs
+part of breakage
 
 // Whether each broken file that's directly inside a marked one is marked too.
 spec fn are_marks_closed(
