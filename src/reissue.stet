@@ -3,8 +3,7 @@ import error
 import json { Json }
 import ./files { SentFile }
 import ./meaning
-import ./records { File, Id, Ids, Release, Signing, release_date }
-import ./releases
+import ./records { File, Id, Ids, Release, Signing, names, release_date }
 import ./replies
 import ./state { State }
 
@@ -103,27 +102,131 @@ pub fn record(edit state: State, release_id: Id, step: SentStep, now: Moment) ->
 
   claim if succeeds and not result.is_new { identical(state, old state) }
 
-  id = copy_id(release_id, step.suffix)
-  for signed in step.files { _ = copy_id(signed.file, step.suffix) }
-  original = error.found(state.releases.get(release_id))
-  check_step(state, original, step)
+  // A step that's wrong in several ways gets the first refusal, so the order of these lines is part
+  // of the API: 400, 404, the two kinds of 422, and then the 409 for an id that's taken.
+  check_new_ids(release_id, step)
+  original = find_release(state, release_id)
+  check_fit(state, original, step)
   if step.signing.is_in_the_future(now) { fail replies.in_the_future("signing.timestamp.time") }
 
-  released_at = release_date(original.released_at, recorded_file(state, original.package).signings)
+  release = copy_of_release(state, original, step)
   adds_files = add_copies(edit state, step)
-  package = copy_id(original.package, step.suffix)
-  release = Release { package, models: original.models, systems: step.systems, released_at }
-  releases.check_references(state, release)
-  if state.releases.get(id) is some(recorded) {
-    // A step that was recorded before releases had dates can still be repeated.
-    is_undated_repeat = not adds_files and recorded == Release { ..release, released_at: none }
-    if recorded != release and not is_undated_repeat { fail id_is_taken() }
-    return Reissued { id, release: recorded, is_new: adds_files }
+  add_release(edit state, copy_id(release_id, step.suffix), release, adds_files)
+}
+
+// The id of a file's or a release's copy. It's none if that would be too long.
+fn possible_copy_id(id: Id, suffix: Id) -> Id? { Id.of("{id}{suffix}") }
+
+// This is for a copy that the checks have found to be recorded, or to have a valid id.
+fn copy_id(id: Id, suffix: Id) -> Id {
+  claim is_suffixed(result, id, suffix)
+
+  possible_copy_id(id, suffix) else panic("the step has been checked")
+}
+
+fn recorded_file(state: State, id: Text) -> File {
+  claim state.files.row(id) is some(file) and identical(result, file)
+
+  state.files.get(id) else panic("State.rules keeps each file that's in use")
+}
+
+// ## Checking a step
+
+// Fails with 400 unless each record that the step would add has a valid id.
+fn check_new_ids(release_id: Id, step: SentStep) {
+  if possible_copy_id(release_id, step.suffix) is none
+      or step.files.any(signed => possible_copy_id(signed.file, step.suffix) is none) {
+    fail error.with_field(error.bad_request("makes an id longer than 100 characters"), "suffix")
+  }
+}
+
+// Fails with 404 unless it's recorded. The proof of `State.rules` starts from any rows at all, so
+// it has to be told that the models and systems which the new release takes over exist.
+fn find_release(state: State, id: Id) -> Release {
+  release = error.found(state.releases.get(id))
+  is_whole = release.models.all(model_id => state.models.has(model_id))
+    and release.systems.all(system_id => state.systems.has(system_id))
+  if not is_whole {
+    panic("State.rules keeps each model and system that's in use")
   }
 
-  state.releases.insert(id, release)
-  Reissued { id, release, is_new: true }
+  release
 }
+
+// Fails with 422 unless the step fits the release, and has every copy by the time that it's needed.
+fn check_fit(state: State, release: Release, step: SentStep) {
+  claim if succeeds {
+    (every id in step.systems { release.systems.has(id) })
+      and (is_copy_recorded(state, release.package, step.suffix)
+        or any signed in step.files { signed.file == release.package })
+  }
+
+  if not state.credentials.has(step.signing.credential) {
+    fail replies.not_recorded("signing.credential")
+  }
+
+  if step.systems.find_where(id => not release.systems.has(id)) is some(at) {
+    fail misfit("systems[{at}]", "The release isn't offered on it.")
+  }
+
+  within = files_within(state, release.package)
+  var copied = Set<Text>()
+  for at, signed in step.files {
+    invariant every id in copied {
+      any earlier in step.files { earlier.file == id }
+    }
+
+    if not within.has(signed.file) {
+      fail misfit("files[{at}].file", "It's neither the release's package nor inside it.")
+    }
+
+    inner = Set.of(recorded_file(state, signed.file).contains)
+    for i, id in signed.after {
+      if not inner.has(id) {
+        fail misfit("files[{at}].after[{i}]", "It isn't directly inside its file.")
+      }
+
+      if not copied.has(id) and not is_copy_recorded(state, id, step.suffix) {
+        fail no_copy("files[{at}].after[{i}]")
+      }
+    }
+
+    copied.add(signed.file)
+  }
+
+  if not copied.has(release.package) and not is_copy_recorded(state, release.package, step.suffix) {
+    fail no_copy("files")
+  }
+}
+
+fn is_copy_recorded(state: State, file_id: Id, suffix: Id) -> Bool {
+  possible_copy_id(file_id, suffix) is some(id) and state.files.has(id)
+}
+
+fn misfit(field: Str, why: error.Sentence) -> error.Error {
+  error.with_field(error.new(422, why, code: "not_in_release"), field)
+}
+
+fn no_copy(field: Str) -> error.Error {
+  why: error.Sentence = "It needs a copy that's neither recorded nor earlier in the files."
+  error.with_field(error.new(422, why, code: "not_recorded"), field)
+}
+
+// Returns the package and all that's inside it, at any depth.
+fn files_within(state: State, package: Id) -> Set<Id> {
+  var found = Set.of([package]), unopened: List<Id> = [package]
+  while unopened.pop() is some(outer) {
+    for id in recorded_file(state, outer).contains {
+      if found.has(id) { continue }
+      found.add(id)
+      unopened.push(id)
+    }
+  }
+
+  found
+}
+
+// ## Adding its records
 
 // Returns false if all of them were already recorded.
 fn add_copies(edit state: State, step: SentStep) -> Bool {
@@ -139,7 +242,7 @@ fn add_copies(edit state: State, step: SentStep) -> Bool {
     invariant only_adds_files(old state, state) and adds_no_other_file(old state, state, step)
     invariant every i in 0..at { has_copy(state, step.files[i], step) }
 
-    file = files.resolve(state, copy_of(state, signed, step))
+    file = files.resolve(state, copy_of_file(state, signed, step))
     id = copy_id(signed.file, step.suffix)
     if state.files.get(id) is some(recorded) {
       if recorded != file { fail error.with_field(id_is_taken(), "files[{at}].file") }
@@ -166,17 +269,7 @@ spec fn only_adds_files(before: State, after: State) -> Bool {
   }
 }
 
-fn copy_id(id: Id, suffix: Id) -> Id {
-  claim if succeeds { is_suffixed(result, id, suffix) }
-
-  error.check_field("suffix", Id.of("{id}{suffix}"), "makes an id longer than 100 characters")
-}
-
-fn id_is_taken() -> error.Error {
-  error.conflict("A different record has the new id. Use another suffix.", code: "unchangeable")
-}
-
-fn copy_of(state: State, signed: SignedFile, step: SentStep) -> SentFile {
+fn copy_of_file(state: State, signed: SignedFile, step: SentStep) -> SentFile {
   claim if succeeds {
     result.signings == [step.signing]
       and state.files.row(signed.file) is some(original)
@@ -185,79 +278,57 @@ fn copy_of(state: State, signed: SignedFile, step: SentStep) -> SentFile {
 
   after = Set.of(signed.after)
   original = recorded_file(state, signed.file).contains
-
-  // This is a set because the original may already have a copy beside the file that it replaces.
-  var inner = Set<Id>()
-  for done, id in original {
-    invariant swaps_in_copies(inner.keys(), original[..done], signed.after, step.suffix)
-
-    inner.add(if after.has(id) { copy_id(id, step.suffix) } else { id })
-  }
-
-  SentFile { signings: [step.signing], contains: inner.keys() }
-}
-
-// Fails with 422 unless the step fits the release, and has every copy by the time that it's needed.
-fn check_step(state: State, release: Release, step: SentStep) {
-  if not state.credentials.has(step.signing.credential) {
-    fail replies.not_recorded("signing.credential")
-  }
-
-  if step.systems.find_where(id => not release.systems.has(id)) is some(at) {
-    fail misfit("systems[{at}]", "The release isn't offered on it.")
-  }
-
-  within = files_within(state, release.package)
-  var copied = Set<Text>()
-  for at, signed in step.files {
-    if not within.has(signed.file) {
-      fail misfit("files[{at}].file", "It's neither the release's package nor inside it.")
-    }
-
-    inner = Set.of(recorded_file(state, signed.file).contains)
-    for i, id in signed.after {
-      if not inner.has(id) {
-        fail misfit("files[{at}].after[{i}]", "It isn't directly inside its file.")
-      }
-
-      if not copied.has(id) and not state.files.has("{id}{step.suffix}") {
-        fail no_copy("files[{at}].after[{i}]")
-      }
-    }
-
-    copied.add(signed.file)
-  }
-
-  if not copied.has(release.package) and not state.files.has("{release.package}{step.suffix}") {
-    fail no_copy("files")
-  }
-}
-
-fn misfit(field: Str, why: error.Sentence) -> error.Error {
-  error.with_field(error.new(422, why, code: "not_in_release"), field)
-}
-
-fn no_copy(field: Str) -> error.Error {
-  why: error.Sentence = "It needs a copy that's neither recorded nor earlier in the files."
-  error.with_field(error.new(422, why, code: "not_recorded"), field)
-}
-
-// Returns the package and all that's inside it, at any depth.
-fn files_within(state: State, package: Id) -> Set<Id> {
-  var found = Set.of([package]), unopened: List<Id> = [package]
-  while unopened.pop() is some(outer) {
-    for id in recorded_file(state, outer).contains {
-      if found.has(id) { continue }
-      found.add(id)
-      unopened.push(id)
+  inner = original.map(id => if after.has(id) { copy_id(id, step.suffix) } else { id })
+  prove every at, was in original {
+    if names(signed.after, was) {
+      is_suffixed(inner[at], was, step.suffix)
+    } else {
+      inner[at] == was
     }
   }
 
-  found
+  prove swaps_in_copies(inner, original, signed.after, step.suffix)
+
+  // The original may already have a copy beside the file that it replaces.
+  SentFile { signings: [step.signing], contains: without_repeats(inner) }
 }
 
-fn recorded_file(state: State, id: Text) -> File {
-  claim state.files.row(id) is some(file) and identical(result, file)
+fn without_repeats(take ids: List<Id>) -> List<Id> {
+  claim every id: Text { names(result, id) == names(old ids, id) }
 
-  state.files.get(id) else panic("State.rules keeps each file that's in use")
+  var distinct = Set<Id>()
+  for id in take ids { distinct.add(id) }
+  distinct.keys()
+}
+
+fn copy_of_release(state: State, original: Release, step: SentStep) -> Release {
+  signings = recorded_file(state, original.package).signings
+  Release {
+    package: copy_id(original.package, step.suffix),
+    models: original.models,
+    systems: step.systems,
+    released_at: release_date(original.released_at, signings),
+  }
+}
+
+// `adds_files` is whether the step has added any copies.
+fn add_release(edit state: State, id: Text, take release: Release, adds_files: Bool) -> Reissued {
+  if state.releases.get(id) is some(recorded) {
+    if not can_stand_for(recorded, release, adds_files) { fail id_is_taken() }
+    return Reissued { id, release: recorded, is_new: adds_files }
+  }
+
+  state.releases.insert(id, release)
+  Reissued { id, release, is_new: true }
+}
+
+// Whether the release that already has the new id will do for the step's. One that was recorded
+// before releases had dates will, but only in a mere repeat, since a step that adds anything
+// promises a release with its original's date.
+fn can_stand_for(recorded: Release, release: Release, adds_files: Bool) -> Bool {
+  recorded == release or (not adds_files and recorded == Release { ..release, released_at: none })
+}
+
+fn id_is_taken() -> error.Error {
+  error.conflict("A different record has the new id. Use another suffix.", code: "unchangeable")
 }

@@ -5,7 +5,7 @@ import server/verbs { Verbs }
 import ./records { Id, Release }
 import ./reissue { SentStep }
 import ./replies { Entry, Page, Paging }
-import ./state { database, State }
+import ./state { database }
 
 // Copies count toward the quotas, so a step has at most 50,000 files and 500,000 ids in `after`.
 // These limits leave room for that.
@@ -31,17 +31,13 @@ fn show(_: SignedIn<Text>, request: Request, id: Id) -> Entry<Release> {
 fn put(editor: Staff<Text>, request: Request, id: Id, release: Release) -> Response {
   replies.check_time("released_at", release.released_at)
   database.write(request, editor, (state, _) => {
-    check_references(state, release)
+    if not state.files.has(release.package) { fail replies.not_recorded("package") }
+    replies.check_recorded("models", release.models, state.models)
+    replies.check_recorded("systems", release.systems, state.systems)
     is_new = not state.releases.has(id)
     state.releases.put(id, release)
     replies.saved(id, release, is_new)
   })
-}
-
-pub fn check_references(state: State, release: Release) {
-  if not state.files.has(release.package) { fail replies.not_recorded("package") }
-  replies.check_recorded("models", release.models, state.models)
-  replies.check_recorded("systems", release.systems, state.systems)
 }
 
 fn delete(editor: Staff<Text>, request: Request, id: Id) -> Response {
