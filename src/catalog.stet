@@ -1,9 +1,9 @@
 // The records as an evaluation reads them, with the files in an order that has every inner file
 // before the packages that contain it. A file is referred to by its position in that order.
-import ./cutoffs
 import ./meaning
 import ./records { Credential, Signing, System }
 import ./state { State }
+import ./supposed_cutoffs
 
 part proofs/catalog
 
@@ -21,7 +21,7 @@ pub data ListedRelease {
 pub type Catalog {
   pub readonly state: ProofOnly<State>,  // what it was built from
   pub readonly credentials: Map<Text, Credential>,
-  pub readonly theft_cutoffs: Map<Text, Moment>,  // of the credentials that have an incident
+  pub readonly supposed_cutoffs: Map<Text, Moment>,  // by credential
   pub readonly systems: Map<Text, System>,
   pub readonly models: List<ListedModel>,
   pub readonly files: List<ListedFile>,
@@ -33,7 +33,7 @@ pub type Catalog {
   // It has every stored record, as it's stored and under its own id, and no others.
   claim every id: Text { @credentials.get(id) == @state.credentials.row(id) }
   claim every id: Text { @systems.get(id) == @state.systems.row(id) }
-  claim cutoffs.has_theft_cutoffs(@theft_cutoffs, @state)
+  claim supposed_cutoffs.has_all(@supposed_cutoffs, @state)
   claim lists_models(@models, @state)
   claim lists_files(@files, @state)
   claim lists_releases(@releases, @files, @state)
@@ -128,7 +128,7 @@ pub fn Catalog.of(state: State) -> Catalog {
   Catalog {
     state: proof_only(state),
     credentials: state.credentials.all().to_map(),
-    theft_cutoffs: cutoffs.theft_cutoffs(state),
+    supposed_cutoffs: supposed_cutoffs.by_credential(state),
     systems: state.systems.all().to_map(),
     models: state.models.all()
       .to_list()

@@ -4,7 +4,7 @@ import format { Flat }
 import json { Json }
 import server/http { Request, Response, SignedIn, Staff }
 import server/verbs { Verbs }
-import ./cutoffs
+import ./exposure
 import ./records { Credential, Id, Label }
 import ./replies { Entry, Page, Paging }
 import ./state { database }
@@ -71,7 +71,7 @@ fn put_revocation(editor: Staff<Text>, request: Request, id: Id, sent: Revocatio
     is_new = credential.revoked_from is none
     credential.revoked_from = sent.cutoff
     state.credentials.put(id, credential)
-    revocation_misses = cutoffs.revocation_misses(state, id, credential)
+    revocation_misses = exposure.revocation_misses(state, id, credential)
     replies.saved(id, Revoked { credential: Flat(credential), revocation_misses }, is_new)
   })
 }

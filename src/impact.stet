@@ -1,17 +1,18 @@
 // What one cutoff would do.
 import json { Json }
 import ./catalog { Catalog }
-import ./cutoffs { OtherCutoff }
+import ./exposure
 import ./forecast { Forecast, Need, Offer }
 import ./meaning { Question }
 import ./repairs { Repair }
 import ./state { State }
+import ./supposed_cutoffs { SupposedCutoff }
 
 pub data Impact is Json {
   cutoff: Moment,
   at: Moment,
   incidents_not_covered: List<Text>,
-  other_cutoffs: List<OtherCutoff>,
+  other_cutoffs: List<SupposedCutoff>,
   stranded_models: List<StrandedModel>,
   broken_releases: List<BrokenRelease>,
   repairs: List<Repair>,
@@ -24,8 +25,8 @@ pub data BrokenRelease { release: Text, system: Text, installs_today: Bool }
 pub fn assess(state: State, question: Question, cutoff: Moment, now: Moment) -> Impact {
   spec as_of_today = Question { ..question, at: now, revokes_others: false }
   claim result.cutoff == cutoff and result.at == question.at
-  claim cutoffs.warns_rightly(result.incidents_not_covered, state, question.credential, cutoff)
-  claim cutoffs.lists_others(result.other_cutoffs, state, question.credential)
+  claim exposure.warns_rightly(result.incidents_not_covered, state, question.credential, cutoff)
+  claim supposed_cutoffs.lists_others(result.other_cutoffs, state, question.credential)
 
   // It has every stranded model and every broken release, and no others.
   claim every model: Text, system: Text {
@@ -74,8 +75,8 @@ pub fn assess(state: State, question: Question, cutoff: Moment, now: Moment) -> 
   Impact {
     cutoff,
     at: question.at,
-    incidents_not_covered: cutoffs.incidents_not_covered(state, question.credential, cutoff),
-    other_cutoffs: cutoffs.other_cutoffs(state, question.credential),
+    incidents_not_covered: exposure.incidents_not_covered(state, question.credential, cutoff),
+    other_cutoffs: supposed_cutoffs.of_others(state, question.credential),
     stranded_models: needs.map(need => StrandedModel {
       model: need.model,
       system: need.system,

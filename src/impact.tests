@@ -16,7 +16,7 @@ import ./timeline
 type World { state: State, cutoff: Moment?, at: Moment }
 
 // The credential's recommended cutoff, if it has an incident.
-fn World.theft_cutoff(self, id: Str) -> Moment? {
+fn World.supposed_cutoff(self, id: Str) -> Moment? {
   var times = List<Moment>()
   for incident in @state.incidents.all().values() {
     if incident.credential != id { continue }
@@ -31,8 +31,11 @@ fn World.theft_cutoff(self, id: Str) -> Moment? {
   [try times.min(), credential.expires_at, credential.revoked_from else day(999)].min()
 }
 
-fn World.other_cutoffs(self) -> List<OtherCutoff> {
-  ["another", "new"].filter_map(id => OtherCutoff { credential: id, cutoff: try @theft_cutoff(id) })
+fn World.other_cutoffs(self) -> List<SupposedCutoff> {
+  ["another", "new"].filter_map(id => SupposedCutoff {
+    credential: id,
+    cutoff: try @supposed_cutoff(id),
+  })
 }
 
 fn World.accepts(self, system_id: Str, signing: Signing) -> Bool {
@@ -49,7 +52,7 @@ fn World.accepts(self, system_id: Str, signing: Signing) -> Bool {
     if signing.credential == "old" or @cutoff is none {
       @cutoff
     } else {
-      @theft_cutoff(signing.credential)
+      @supposed_cutoff(signing.credential)
     },
   ]
   is_listed = system.accepts.any(row => {
@@ -256,7 +259,7 @@ test "the rescue for each cutoff agrees with the model" (seed: u64) {
     question = Question { credential: "old", at: day(8) }
     world = World { state: copy state, cutoff: day(cutoff), at: day(8) }
     if state.credentials.get(signing.credential)?.revoked_from is not none
-        or world.theft_cutoff(signing.credential) is not none {
+        or world.supposed_cutoff(signing.credential) is not none {
       expect rescue.plan(state, question, day(cutoff), signing, skipped) fails error.Error {
         status: 409,
         ..,

@@ -1,9 +1,9 @@
 // What the answers have to mean. These terms are worded on the stored records and their ids, and
 // know nothing of the catalog or of how an answer is worked out.
 import ./acceptance { after_revoking }
-import ./cutoffs
 import ./records { Signing, System, names, release_date }
 import ./state { State }
+import ./supposed_cutoffs { is_supposed }
 
 part proofs/meaning
 
@@ -55,7 +55,7 @@ pub spec fn is_valid(
   acceptance.accepts(system, after_revoking(credential, applied), signing, question.at)
     and if question.revokes_others and signing.credential != question.credential {
       every supposed: Moment {
-        if cutoffs.is_theft_cutoff(state, signing.credential, supposed) {
+        if is_supposed(state, signing.credential, supposed) {
           acceptance.accepts(system, after_revoking(credential, supposed), signing, question.at)
         }
       }

@@ -3,13 +3,14 @@ import error
 import json { Json }
 import ./catalog { Catalog, inner_files_come_first }
 import ./choices { Choice, Reason }
-import ./cutoffs { OtherCutoff }
+import ./exposure
 import ./forecast { Forecast, Need }
 import ./meaning { Question }
 import ./records { Signing }
 import ./replies
 import ./signing_order { Goal, PlannedFile }
 import ./state { State }
+import ./supposed_cutoffs { SupposedCutoff }
 
 part proofs/rescue
 
@@ -17,7 +18,7 @@ pub data Plan is Json {
   cutoff: Moment,
   at: Moment,
   incidents_not_covered: List<Text>,
-  other_cutoffs: List<OtherCutoff>,
+  other_cutoffs: List<SupposedCutoff>,
   steps: List<Step>,
   unrescued: List<Unrescued>,
 }
@@ -133,11 +134,11 @@ pub fn plan(
   claim if succeeds {
     result.cutoff == cutoff
       and result.at == question.at
-      and cutoffs.warns_rightly(result.incidents_not_covered, state, question.credential, cutoff)
+      and exposure.warns_rightly(result.incidents_not_covered, state, question.credential, cutoff)
   }
 
   claim if succeeds {
-    cutoffs.lists_others(result.other_cutoffs, state, question.credential)
+    supposed_cutoffs.lists_others(result.other_cutoffs, state, question.credential)
   }
 
   claim if succeeds { covers_stranded(result, state, question) }
@@ -155,8 +156,8 @@ pub fn plan(
   found = Plan {
     cutoff,
     at: question.at,
-    incidents_not_covered: cutoffs.incidents_not_covered(state, question.credential, cutoff),
-    other_cutoffs: cutoffs.other_cutoffs(state, question.credential),
+    incidents_not_covered: exposure.incidents_not_covered(state, question.credential, cutoff),
+    other_cutoffs: supposed_cutoffs.of_others(state, question.credential),
     steps: steps_for(forecast, cutoff, chosen),
     unrescued: unrescued_in(decided),
   }

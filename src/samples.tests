@@ -1,5 +1,8 @@
 // Small records for the tests of the rules. Day 5 is 2027-03-01, when a test's clock starts.
-import ./records { Accepted, Credential, File, Id, Model, Release, Signing, System, Timestamp }
+import ./records {
+  Accepted, Credential, Evidence, File, Id, Incident, Model, Release, Signing, System, Timestamp,
+  UnauthorizedSigning,
+}
 import ./state { State }
 
 pub fn day(number: Int) -> Moment { Moment.from_seconds(1_803_427_200 + number * 86_400) }
@@ -49,4 +52,23 @@ pub fn add_release(edit state: State, package: Id, model: Id, system_id: Id = "w
 
   release = Release { package, models: [model], systems: [system_id] }
   state.releases.insert("{package}-{model}-{system_id}", release)
+}
+
+pub fn unauthorized(on_day: Int?) -> Evidence {
+  :unauthorized_signing(UnauthorizedSigning { timestamp: on_day.map(number => timestamp(number)) })
+}
+
+// Each incident is reported on day 80, and its id is its position.
+pub fn state_with(incidents: [(Id, Evidence)]) -> State {
+  var state = State {}
+  for at, (id, evidence) in incidents {
+    state.incidents.put("{at}", Incident {
+      credential: id,
+      evidence,
+      note: "",
+      reported_at: day(80),
+    })
+  }
+
+  state
 }

@@ -56,7 +56,7 @@ pub fn of_signing(
   }
 
   is_shut_out = question.revokes_others
-    and catalog.theft_cutoffs.get(signing.credential) is some(supposed)
+    and catalog.supposed_cutoffs.get(signing.credential) is some(supposed)
     and supposed <= acceptance.signing_time(system, signing, question.at)
   if is_shut_out { :not_at_all } else { :always }
 }

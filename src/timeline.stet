@@ -1,11 +1,12 @@
 // What stops installing for every possible cutoff of a credential.
 import json { Json }
 import ./catalog { Catalog }
-import ./cutoffs { OtherCutoff, Recommendation }
+import ./cutoffs { Recommendation }
 import ./forecast { Forecast, Need, Offer }
 import ./meaning { Question }
 import ./records { Credential }
 import ./state { State }
+import ./supposed_cutoffs { SupposedCutoff }
 import ./survival { Survival }
 
 // A cutoff loses what's in `regardless`, and in each step whose `cutoff` is at or after it. The
@@ -13,7 +14,7 @@ import ./survival { Survival }
 pub data Timeline is Json {
   at: Moment,
   recommended: Recommendation,
-  other_cutoffs: List<OtherCutoff>,
+  other_cutoffs: List<SupposedCutoff>,
   regardless: Losses,
   steps: List<Threshold>,
 }
@@ -26,7 +27,7 @@ pub data Threshold { cutoff: Moment, loses: Losses }
 pub fn build(state: State, credential: Credential, question: Question) -> Timeline {
   claim result.at == question.at
   claim result.recommended == cutoffs.recommend(state, question.credential, credential)
-  claim cutoffs.lists_others(result.other_cutoffs, state, question.credential)
+  claim supposed_cutoffs.lists_others(result.other_cutoffs, state, question.credential)
   claim every later in 0..result.steps.size {
     every earlier in 0..later { result.steps[earlier].cutoff > result.steps[later].cutoff }
   }
@@ -75,7 +76,7 @@ pub fn build(state: State, credential: Credential, question: Question) -> Timeli
   }
 
   recommended = cutoffs.recommend(state, question.credential, credential)
-  other_cutoffs = cutoffs.other_cutoffs(state, question.credential)
+  other_cutoffs = supposed_cutoffs.of_others(state, question.credential)
   Timeline { at: question.at, recommended, other_cutoffs, regardless, steps }
 }
 

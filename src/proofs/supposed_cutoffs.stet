@@ -2,16 +2,18 @@
 // against `meaning.is_valid`, and these say what that comes to. None of it runs.
 import ../acceptance
 import ../cutoffs
+import ../exposure
 import ../meaning { Question }
 import ../records { Credential, Signing, System }
 import ../state { State }
+import ../supposed_cutoffs { is_supposed }
 
 // The cutoffs in `other_cutoffs` are the recommended ones.
-pub proof fn theft_cutoffs_are_recommended(state: State, id: Text, credential: Credential) {
+pub proof fn supposed_cutoffs_are_recommended(state: State, id: Text, credential: Credential) {
   require state.credentials.row(id) == credential
 
   claim every cutoff: Moment {
-    cutoffs.is_theft_cutoff(state, id, cutoff)
+    is_supposed(state, id, cutoff)
       == (cutoff == cutoffs.recommend(state, id, credential).cutoff
         and any key: Text { state.incidents.row(key)?.credential == id })
   }
@@ -42,8 +44,8 @@ pub proof fn no_answer_relies_on_a_stolen_key(
       question.at,
     )
       and acceptance.signing_time(system, signing, question.at)
-        < cutoffs.latest_safe_cutoff(incident)
+        < exposure.latest_safe_cutoff(incident)
   }
 
-  theft_cutoffs_are_recommended(state, signing.credential, credential)
+  supposed_cutoffs_are_recommended(state, signing.credential, credential)
 }
