@@ -21,12 +21,18 @@ pub data Impact is Json {
 pub data StrandedModel { model: Text, system: Text, has_driver_today: Bool }
 pub data BrokenRelease { release: Text, system: Text, installs_today: Bool }
 
-// "Today" is `now`, with just the revocations that are recorded.
-pub fn assess(state: State, question: Question, cutoff: Moment, now: Moment) -> Impact {
-  spec as_of_today = Question { ..question, at: now, revokes_others: false }
-  claim result.cutoff == cutoff and result.at == question.at
-  claim exposure.warns_rightly(result.incidents_not_covered, state, question.credential, cutoff)
-  claim supposed_cutoffs.lists_others(result.other_cutoffs, state, question.credential)
+// `at` is the time of installing, and `now` is the time of the marks for today.
+pub fn assess(
+  state: State,
+  credential_id: Text,
+  cutoff: Moment,
+  at: Moment,
+  now: Moment,
+) -> Impact {
+  spec question = Question { credential: credential_id, at }
+  claim result.cutoff == cutoff and result.at == at
+  claim exposure.warns_rightly(result.incidents_not_covered, state, credential_id, cutoff)
+  claim supposed_cutoffs.lists_others(result.other_cutoffs, state, credential_id)
 
   // It has every stranded model and every broken release, and no others.
   claim every model: Text, system: Text {
@@ -41,12 +47,11 @@ pub fn assess(state: State, question: Question, cutoff: Moment, now: Moment) -> 
 
   // Each is marked with whether it works today.
   claim every row in result.stranded_models {
-    row.has_driver_today == meaning.has_driver(state, row.model, row.system, as_of_today, none)
+    row.has_driver_today == meaning.has_driver_today(state, row.model, row.system, now)
   }
 
   claim every row in result.broken_releases {
-    row.installs_today
-      == meaning.release_installs(state, row.release, row.system, as_of_today, none)
+    row.installs_today == meaning.installs_today(state, row.release, row.system, now)
   }
 
   claim repairs.is_in_order(result.repairs, state)
@@ -54,10 +59,8 @@ pub fn assess(state: State, question: Question, cutoff: Moment, now: Moment) -> 
   claim repairs.names_inner_repairs(result.repairs, state)
 
   catalog = Catalog.of(state)
-  proposed = Forecast(catalog, question)
-  today = Forecast(catalog, Question { ..question, at: now, revokes_others: false })
-  stranded_today = Set.of(stranded(today, none))
-  broken_today = Set.of(broken(today, none))
+  proposed = Forecast(catalog, Question { credential: credential_id, at })
+  (stranded_today, broken_today) = lost_today(catalog, now)
   needs = stranded(proposed, cutoff)
   offers = broken(proposed, cutoff)
 
@@ -74,9 +77,9 @@ pub fn assess(state: State, question: Question, cutoff: Moment, now: Moment) -> 
 
   Impact {
     cutoff,
-    at: question.at,
-    incidents_not_covered: exposure.incidents_not_covered(state, question.credential, cutoff),
-    other_cutoffs: supposed_cutoffs.of_others(state, question.credential),
+    at,
+    incidents_not_covered: exposure.incidents_not_covered(state, credential_id, cutoff),
+    other_cutoffs: supposed_cutoffs.of_others(state, credential_id),
     stranded_models: needs.map(need => StrandedModel {
       model: need.model,
       system: need.system,
@@ -89,6 +92,12 @@ pub fn assess(state: State, question: Question, cutoff: Moment, now: Moment) -> 
     }),
     repairs: repairs.list(proposed, cutoff),
   }
+}
+
+// Returns what's already stranded and broken, with just the revocations that are recorded.
+fn lost_today(catalog: Catalog, now: Moment) -> (Set<Need>, Set<Offer>) {
+  today = Forecast(catalog, Question { credential: none, at: now })
+  (Set.of(stranded(today, none)), Set.of(broken(today, none)))
 }
 
 pub fn stranded(forecast: Forecast, cutoff: Moment?) -> List<Need> {

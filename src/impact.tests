@@ -2,7 +2,6 @@
 // rules in NOTES.md and README.md, and calls none of the code that it checks.
 import error
 import random
-import ./meaning { Question }
 import ./random_records { random_signing, random_skip, random_state, system_ids }
 import ./records { File, Id, Release, Signing }
 import ./rescue { Step, Unrescued }
@@ -122,7 +121,7 @@ fn World.fails_on(self, id: Text) -> List<Text> {
 fn expect_impact_matches(state: State, cutoff: Moment, at: Moment) {
   world = World { state: copy state, cutoff, at }
   today = World { state: copy state, cutoff: none, at: day(5) }
-  impact = assess(state, Question { credential: "old", at }, cutoff, day(5))
+  impact = assess(state, "old", cutoff, at, day(5))
   expect impact.other_cutoffs == world.other_cutoffs()
   expect impact.stranded_models == world.stranded().map(need => StrandedModel {
     model: need.model,
@@ -156,7 +155,7 @@ test "the timeline agrees with the model at each cutoff" (seed: u64) {
   set_time_limit(120s)
   state = random_state(seed)
   credential = state.credentials.get("old") else panic("no such credential")
-  found = timeline.build(state, credential, Question { credential: "old", at: day(8) })
+  found = timeline.build(state, "old", credential, day(8))
   expect every at in 1..found.steps.size { found.steps[at].cutoff < found.steps[at - 1].cutoff }
   for cutoff in 0..=8 {
     world = World { state: copy state, cutoff: day(cutoff), at: day(8) }
@@ -256,11 +255,10 @@ test "the rescue for each cutoff agrees with the model" (seed: u64) {
   for cutoff in 0..=8 {
     signing = random_signing(edit rng)
     skipped = if may_skip { random_skip(edit rng) } else { Set<Text>() }
-    question = Question { credential: "old", at: day(8) }
     world = World { state: copy state, cutoff: day(cutoff), at: day(8) }
     if state.credentials.get(signing.credential)?.revoked_from is not none
         or world.supposed_cutoff(signing.credential) is not none {
-      expect rescue.plan(state, question, day(cutoff), signing, skipped) fails error.Error {
+      expect rescue.plan(state, "old", day(cutoff), day(8), signing, skipped) fails error.Error {
         status: 409,
         ..,
       }
@@ -270,7 +268,7 @@ test "the rescue for each cutoff agrees with the model" (seed: u64) {
 
     authorities = state.systems.all().values().flat_map(system => system.timestamp_authorities)
     if signing.timestamp is some(stamp) and not authorities.has(stamp.authority) {
-      expect rescue.plan(state, question, day(cutoff), signing, skipped) fails error.Error {
+      expect rescue.plan(state, "old", day(cutoff), day(8), signing, skipped) fails error.Error {
         status: 422,
         ..,
       }
@@ -278,7 +276,7 @@ test "the rescue for each cutoff agrees with the model" (seed: u64) {
       continue
     }
 
-    var plan = rescue.plan(state, question, day(cutoff), signing, skipped)
+    var plan = rescue.plan(state, "old", day(cutoff), day(8), signing, skipped)
     files = plan.steps.flat_map(step => step.files)
     for at, planned in files {
       expect planned.after.all(id => files[..at].any(earlier => earlier.file == id))

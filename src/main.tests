@@ -12,7 +12,6 @@ import ./catalog { Catalog }
 import ./coverage
 import ./cutoffs
 import ./impact
-import ./meaning { Question }
 import ./random_records { credential_ids, file_ids, random_state_without_incidents }
 import ./records {
   Credential, Evidence, Id, Ids, Incident, Signing, Signings, Timestamp, UnauthorizedSigning,
@@ -1503,14 +1502,14 @@ test "each report over HTTP is the proved answer" (
         == json.encode(coverage.of_credential(Catalog.of(state), id))
 
       now = Clock.now()
-      question = Question { credential: id, at: samples.day(9) - 1us }
+      at = samples.day(9) - 1us
       cutoff = samples.day(cutoff_day) + 1us
-      expect reader().get("{path}/impact?cutoff={cutoff}&at={question.at}").body
-        == json.encode(impact.assess(state, question, cutoff, now))
-      expect reader().get("{path}/impact?at={question.at}").body
-        == json.encode(impact.assess(state, question, recommended.cutoff, now))
-      expect reader().get("{path}/timeline?at={question.at}").body
-        == json.encode(timeline.build(state, record, question))
+      expect reader().get("{path}/impact?cutoff={cutoff}&at={at}").body
+        == json.encode(impact.assess(state, id, cutoff, at, now))
+      expect reader().get("{path}/impact?at={at}").body
+        == json.encode(impact.assess(state, id, recommended.cutoff, at, now))
+      expect reader().get("{path}/timeline?at={at}").body
+        == json.encode(timeline.build(state, id, record, at))
 
       signing = Signing {
         credential: "spare",
@@ -1519,16 +1518,15 @@ test "each report over HTTP is the proved answer" (
       }
 
       plan = "rescue?with=spare&digest=sha256&authority=T1&signed_at={samples.day(signed_days[0])}"
-      expect reader().get("{path}/{plan}&cutoff={cutoff}&at={question.at}").body
-        == json.encode(rescue.plan(state, question, cutoff, signing, Set()))
-      expect reader().get("{path}/{plan}&at={question.at}").body
-        == json.encode(rescue.plan(state, question, recommended.cutoff, signing, Set()))
-      expect reader().get("{path}/{plan}&cutoff={cutoff}&at={question.at}&skip=m3,m1").body
-        == json.encode(rescue.plan(state, question, cutoff, signing, Set.of(["m1", "m3"])))
+      expect reader().get("{path}/{plan}&cutoff={cutoff}&at={at}").body
+        == json.encode(rescue.plan(state, id, cutoff, at, signing, Set()))
+      expect reader().get("{path}/{plan}&at={at}").body
+        == json.encode(rescue.plan(state, id, recommended.cutoff, at, signing, Set()))
+      expect reader().get("{path}/{plan}&cutoff={cutoff}&at={at}&skip=m3,m1").body
+        == json.encode(rescue.plan(state, id, cutoff, at, signing, Set.of(["m1", "m3"])))
 
       for report in ["impact", "timeline", plan] {
-        at = moment_at(reader().get("{path}/{report}"), "at")
-        expect now <= at <= Clock.now()
+        expect now <= moment_at(reader().get("{path}/{report}"), "at") <= Clock.now()
       }
     }
   })

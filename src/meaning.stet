@@ -7,9 +7,9 @@ import ./supposed_cutoffs { is_supposed }
 
 part proofs/meaning
 
-// What installs at the time `at`, if this credential is revoked? With `revokes_others`, so is every
-// other one that has an incident.
-pub data Question { credential: Text, at: Moment, revokes_others: Bool = true }
+// What installs at the time `at`, if this credential is revoked and the others have their supposed
+// cutoffs? A question about no credential supposes nothing, and goes by the recorded revocations.
+pub data Question { credential: Text?, at: Moment }
 
 // ## Files inside packages
 
@@ -42,7 +42,7 @@ pub spec fn is_within(state: State, file_id: Text, package_id: Text) -> Bool {
 
 // ## What installs
 
-// `cutoff` is none if the credential in question is left as it is.
+// `cutoff` applies to the credential in question. It's none in a question about no credential.
 pub spec fn is_valid(
   state: State,
   system: System,
@@ -53,7 +53,7 @@ pub spec fn is_valid(
   credential = state.credentials.row(signing.credential) else return false
   applied = if signing.credential == question.credential { cutoff } else { none }
   acceptance.accepts(system, after_revoking(credential, applied), signing, question.at)
-    and if question.revokes_others and signing.credential != question.credential {
+    and if question.credential is not none and signing.credential != question.credential {
       every supposed: Moment {
         if is_supposed(state, signing.credential, supposed) {
           acceptance.accepts(system, after_revoking(credential, supposed), signing, question.at)
@@ -151,6 +151,16 @@ pub spec fn is_broken(
 ) -> Bool {
   is_offered(state, release_id, system_id)
     and not release_installs(state, release_id, system_id, question, cutoff)
+}
+
+// ## Today
+
+pub spec fn has_driver_today(state: State, model_id: Text, system_id: Text, now: Moment) -> Bool {
+  has_driver(state, model_id, system_id, Question { credential: none, at: now }, none)
+}
+
+pub spec fn installs_today(state: State, release_id: Text, system_id: Text, now: Moment) -> Bool {
+  release_installs(state, release_id, system_id, Question { credential: none, at: now }, none)
 }
 
 // ## Repairs

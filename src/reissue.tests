@@ -2,7 +2,6 @@ import random
 import time
 import ./forecast { Need }
 import ./impact
-import ./meaning { Question }
 import ./random_records { random_signing, random_skip, random_state }
 import ./records { Id }
 import ./rescue { Step }
@@ -26,7 +25,6 @@ test "once a plan is recorded, just its unrescued pairs are stranded, and no rec
   set_time_limit(120s)
   before = random_state(seed)
   authorities = before.systems.all().values().flat_map(system => system.timestamp_authorities)
-  question = Question { credential: "old", at: day(8) }
   var rng = random.new(~seed)
   may_skip = each(false, true)
   for cutoff in 0..=8 {
@@ -35,7 +33,7 @@ test "once a plan is recorded, just its unrescued pairs are stranded, and no rec
     if before.incidents.count_by(it => it.credential, signing.credential) > 0 { continue }
     if signing.timestamp is some(stamp) and not authorities.has(stamp.authority) { continue }
     skipped = if may_skip { random_skip(edit rng) } else { Set<Text>() }
-    plan = rescue.plan(before, question, day(cutoff), signing, skipped)
+    plan = rescue.plan(before, "old", day(cutoff), day(8), signing, skipped)
 
     var state = copy before
     for is_first_time in [true, false] {
@@ -45,7 +43,7 @@ test "once a plan is recorded, just its unrescued pairs are stranded, and no rec
       }
     }
 
-    stranded = impact.assess(state, question, day(cutoff), day(5)).stranded_models
+    stranded = impact.assess(state, "old", day(cutoff), day(8), day(5)).stranded_models
     expect Set.of(stranded.map(row => Need { model: row.model, system: row.system }))
       == Set.of(plan.unrescued.map(row => Need { model: row.model, system: row.system }))
 

@@ -7,7 +7,7 @@ import ./catalog { Catalog }
 import ./coverage
 import ./cutoffs { Recommendation }
 import ./impact { Impact }
-import ./meaning { Question }
+import ./meaning
 import ./records { Digest, Id, Label, Signing, Timestamp }
 import ./rescue { Plan }
 import ./state { database, State }
@@ -66,9 +66,7 @@ fn impact_of(
     cutoff = given_cutoff else cutoffs.recommend(state, id, credential).cutoff
     at = given_at else max(now, cutoff)
     succeeds == (at >= cutoff)
-      and if succeeds {
-        result == impact.assess(state, Question { credential: id, at }, cutoff, now)
-      }
+      and if succeeds { result == impact.assess(state, id, cutoff, at, now) }
   } else {
     fails
   }
@@ -79,7 +77,7 @@ fn impact_of(
   }
 
   (cutoff, at) = fill_in_times(state, id, given_cutoff, given_at, now)
-  impact.assess(state, Question { credential: id, at }, cutoff, now)
+  impact.assess(state, id, cutoff, at, now)
 }
 
 // Returns the cutoff, and the time of installing.
@@ -172,14 +170,14 @@ fn rescue_of(
           and meaning.is_safe_replacement(state, signing.credential)
           and meaning.has_known_authority(state, signing))
       and if succeeds {
-        result == rescue.plan(state, Question { credential: id, at }, cutoff, signing, skipped)
+        result == rescue.plan(state, id, cutoff, at, signing, skipped)
       }
   } else {
     fails
   }
 
   (cutoff, at) = fill_in_times(state, id, given_cutoff, given_at, now)
-  rescue.plan(state, Question { credential: id, at }, cutoff, signing, skipped)
+  rescue.plan(state, id, cutoff, at, signing, skipped)
 }
 
 data Viewpoint { at: Text? = none }
@@ -189,7 +187,7 @@ fn show_timeline(_: SignedIn<Text>, request: Request, id: Id, viewpoint: Viewpoi
   at = read_time("at", viewpoint.at) else Clock.now()
   database.read(request, state => {
     credential = error.found(state.credentials.get(id))
-    http.json_of(200, timeline.build(state, credential, Question { credential: id, at }))
+    http.json_of(200, timeline.build(state, id, credential, at))
   })
 }
 

@@ -122,23 +122,25 @@ pub spec fn signs_rightly(steps: [Step], state: State, question: Question, cutof
 // `skipped` models.
 pub fn plan(
   state: State,
-  question: Question,
+  credential_id: Text,
   cutoff: Moment,
+  at: Moment,
   signing: Signing,
   skipped: Set<Text>,
 ) -> Plan {
+  spec question = Question { credential: credential_id, at }
   claim succeeds
     == (meaning.are_models(state, skipped)
       and meaning.is_safe_replacement(state, signing.credential)
       and meaning.has_known_authority(state, signing))
   claim if succeeds {
     result.cutoff == cutoff
-      and result.at == question.at
-      and exposure.warns_rightly(result.incidents_not_covered, state, question.credential, cutoff)
+      and result.at == at
+      and exposure.warns_rightly(result.incidents_not_covered, state, credential_id, cutoff)
   }
 
   claim if succeeds {
-    supposed_cutoffs.lists_others(result.other_cutoffs, state, question.credential)
+    supposed_cutoffs.lists_others(result.other_cutoffs, state, credential_id)
   }
 
   claim if succeeds { covers_stranded(result, state, question) }
@@ -150,14 +152,14 @@ pub fn plan(
   check_authority(state, signing)
 
   catalog = Catalog.of(state)
-  forecast = Forecast(catalog, question)
+  forecast = Forecast(catalog, Question { credential: credential_id, at })
   decided = choices.decide(forecast, cutoff, signing, skipped)
   chosen = chosen_releases(catalog, decided)
   found = Plan {
     cutoff,
-    at: question.at,
-    incidents_not_covered: exposure.incidents_not_covered(state, question.credential, cutoff),
-    other_cutoffs: supposed_cutoffs.of_others(state, question.credential),
+    at,
+    incidents_not_covered: exposure.incidents_not_covered(state, credential_id, cutoff),
+    other_cutoffs: supposed_cutoffs.of_others(state, credential_id),
     steps: steps_for(forecast, cutoff, chosen),
     unrescued: unrescued_in(decided),
   }

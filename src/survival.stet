@@ -55,7 +55,7 @@ pub fn of_signing(
     return :if_cutoff_after(acceptance.signing_time(system, signing, question.at))
   }
 
-  is_shut_out = question.revokes_others
+  is_shut_out = question.credential is not none
     and catalog.supposed_cutoffs.get(signing.credential) is some(supposed)
     and supposed <= acceptance.signing_time(system, signing, question.at)
   if is_shut_out { :not_at_all } else { :always }

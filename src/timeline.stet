@@ -24,10 +24,11 @@ pub data Losses { stranded_models: List<Need> = [], broken_releases: List<Offer>
 // What's lost by this cutoff and every earlier one, but by no later one.
 pub data Threshold { cutoff: Moment, loses: Losses }
 
-pub fn build(state: State, credential: Credential, question: Question) -> Timeline {
-  claim result.at == question.at
-  claim result.recommended == cutoffs.recommend(state, question.credential, credential)
-  claim supposed_cutoffs.lists_others(result.other_cutoffs, state, question.credential)
+pub fn build(state: State, credential_id: Text, credential: Credential, at: Moment) -> Timeline {
+  spec question = Question { credential: credential_id, at }
+  claim result.at == at
+  claim result.recommended == cutoffs.recommend(state, credential_id, credential)
+  claim supposed_cutoffs.lists_others(result.other_cutoffs, state, credential_id)
   claim every later in 0..result.steps.size {
     every earlier in 0..later { result.steps[earlier].cutoff > result.steps[later].cutoff }
   }
@@ -48,7 +49,7 @@ pub fn build(state: State, credential: Credential, question: Question) -> Timeli
   }
 
   catalog = Catalog.of(state)
-  forecast = Forecast(catalog, question)
+  forecast = Forecast(catalog, Question { credential: credential_id, at })
   needs = forecast.needs()
   offers = forecast.offers()
   spec all_needs = needs
@@ -75,9 +76,9 @@ pub fn build(state: State, credential: Credential, question: Question) -> Timeli
     }
   }
 
-  recommended = cutoffs.recommend(state, question.credential, credential)
-  other_cutoffs = supposed_cutoffs.of_others(state, question.credential)
-  Timeline { at: question.at, recommended, other_cutoffs, regardless, steps }
+  recommended = cutoffs.recommend(state, credential_id, credential)
+  other_cutoffs = supposed_cutoffs.of_others(state, credential_id)
+  Timeline { at, recommended, other_cutoffs, regardless, steps }
 }
 
 // Puts each loss under the latest cutoff that causes it, or with those that no cutoff avoids.

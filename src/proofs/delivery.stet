@@ -44,18 +44,20 @@ spec fn succeed(calls: [Call], plan: Plan, before: State) -> Bool {
 
 pub proof fn recording_strands_just_the_unrescued(
   before: State,
-  question: Question,
+  credential_id: Text,
   cutoff: Moment,
+  at: Moment,
   signing: Signing,
   skipped: Set<Text>,
   suffix: Text,
   plan: Plan,
   calls: [Call],
 ) {
+  spec question = Question { credential: credential_id, at }
   spec after = state_after(before, calls, calls.size)
 
   require before.is_whole()
-  require rescue.plan(before, question, cutoff, signing, skipped) returns found
+  require rescue.plan(before, credential_id, cutoff, at, signing, skipped) returns found
     and identical(found, plan)
   require sends(calls, plan, signing, suffix), succeed(calls, plan, before)
 

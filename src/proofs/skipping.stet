@@ -23,13 +23,16 @@ spec fn waits_for(
 
 pub proof fn nothing_is_just_for_a_skipped_model(
   state: State,
-  question: Question,
+  credential_id: Text,
   cutoff: Moment,
+  at: Moment,
   signing: Signing,
   skipped: Set<Text>,
   plan: Plan,
 ) {
-  require rescue.plan(state, question, cutoff, signing, skipped) returns found
+  spec question = Question { credential: credential_id, at }
+
+  require rescue.plan(state, credential_id, cutoff, at, signing, skipped) returns found
     and identical(found, plan)
 
   claim every step in plan.steps {
@@ -75,16 +78,19 @@ spec fn rescues_by(plan: Plan, need: Need, release_id: Text) -> Bool {
 
 pub proof fn other_models_are_unaffected(
   state: State,
-  question: Question,
+  credential_id: Text,
   cutoff: Moment,
+  at: Moment,
   signing: Signing,
   skipped: Set<Text>,
   plan: Plan,
   whole: Plan,
 ) {
-  require rescue.plan(state, question, cutoff, signing, skipped) returns found
+  spec question = Question { credential: credential_id, at }
+
+  require rescue.plan(state, credential_id, cutoff, at, signing, skipped) returns found
     and identical(found, plan)
-  require rescue.plan(state, question, cutoff, signing, Set()) returns found
+  require rescue.plan(state, credential_id, cutoff, at, signing, Set()) returns found
     and identical(found, whole)
 
   claim every need: Need, release_id: Text {
@@ -95,14 +101,48 @@ pub proof fn other_models_are_unaffected(
 
   claim every row: Unrescued {
     if not skipped.has(row.model) { plan.unrescued.has(row) == whole.unrescued.has(row) }
+  }
+
+  choices_ignore_skip(plan, state, question, signing, skipped)
+  choices_ignore_skip(whole, state, question, signing, Set())
+}
+
+// For a model that isn't skipped, this gives the plan's choice without a mention of `skipped`.
+proof fn choices_ignore_skip(
+  plan: Plan,
+  state: State,
+  question: Question,
+  signing: Signing,
+  skipped: Set<Text>,
+) {
+  require rescue.covers_stranded(plan, state, question)
+  require rescue.chooses_rightly(plan, state, question, signing, skipped)
+
+  claim every need: Need, release_id: Text {
+    if not skipped.has(need.model) {
+      rescues_by(plan, need, release_id)
+        == (meaning.is_stranded(state, need.model, need.system, question, plan.cutoff)
+          and meaning.would_accept(state, need.system, signing, question, plan.cutoff)
+          and meaning.is_newest_for(state, release_id, need.model, need.system))
+    }
+  }
+
+  claim every row: Unrescued {
+    if not skipped.has(row.model) {
+      plan.unrescued.has(row)
+        == (meaning.is_stranded(state, row.model, row.system, question, plan.cutoff)
+          and if meaning.has_no_release(state, row.model, row.system) {
+            row.reason == :no_release
+          } else {
+            row.reason == :not_accepted
+              and not meaning.would_accept(state, row.system, signing, question, plan.cutoff)
+          })
+    }
   } by {
     need = Need { model: row.model, system: row.system }
-    prove meaning.is_stranded(state, need.model, need.system, question, cutoff)
+    prove meaning.is_stranded(state, need.model, need.system, question, plan.cutoff)
       == ((any step in plan.steps { step.rescues.has(need) })
         or any it in plan.unrescued { it.model == need.model and it.system == need.system })
-    prove meaning.is_stranded(state, need.model, need.system, question, cutoff)
-      == ((any step in whole.steps { step.rescues.has(need) })
-        or any it in whole.unrescued { it.model == need.model and it.system == need.system })
   }
 
   prove every a: Text, b: Text {

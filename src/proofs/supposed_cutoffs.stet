@@ -30,7 +30,7 @@ pub proof fn no_answer_relies_on_a_stolen_key(
   credential: Credential,
   incident_id: Text,
 ) {
-  require question.revokes_others, signing.credential != question.credential
+  require question.credential is not none, signing.credential != question.credential
   require state.credentials.row(signing.credential) == credential
   require meaning.is_valid(state, system, signing, question, cutoff)
 
