@@ -81,7 +81,11 @@ spec fn lists_releases(releases: [ListedRelease], files: [ListedFile], state: St
       and release.released_at == row.released_at
   }
 
-  are_stored and every id: Text {
+  are_distinct = every later in 0..releases.size {
+    every earlier in 0..later { releases[earlier].id != releases[later].id }
+  }
+
+  are_stored and are_distinct and every id: Text {
     state.releases.row(id) is none or any release in releases { release.id == id }
   }
 }
@@ -124,6 +128,11 @@ pub fn Catalog.of(state: State) -> Catalog {
     systems: release.systems,
     released_at: release.released_at,
   })
+
+  // Without this step, the proof takes a long search.
+  prove every later in 0..releases.size {
+    every earlier in 0..later { releases[earlier].id != releases[later].id }
+  }
 
   Catalog {
     state: proof_only(state),

@@ -1,4 +1,5 @@
 import time
+import ./catalog { Catalog }
 import ./meaning { Question }
 import ./records { Id, Model, Release, System, Timestamp }
 import ./samples { add_file, add_release, base_state, day, signing, system }

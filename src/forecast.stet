@@ -158,6 +158,19 @@ fn Forecast.needs_on(self, system: Text) -> List<(Need, Survival)> {
   })
 }
 
+// Returns the needs on one system that no release would meet, in order of model.
+pub fn Forecast.stranded_on(self, system: Text, cutoff: Moment) -> List<Need> {
+  require @catalog.systems.has(system)
+  claim every need: Need {
+    result.has(need)
+      == (need.system == system
+        and meaning.is_stranded(@catalog.state, need.model, system, @question, cutoff))
+  }
+
+  @needs_on(system)
+    .filter_map(((need, survives)) => if survives.under(cutoff) { none } else { need })
+}
+
 // A release on one of the systems that it's offered for.
 pub data Offer is Json { release: Text, system: Text }
 

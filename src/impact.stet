@@ -100,7 +100,7 @@ fn lost_today(catalog: Catalog, now: Moment) -> (Set<Need>, Set<Offer>) {
   (Set.of(stranded(today, none)), Set.of(broken(today, none)))
 }
 
-pub fn stranded(forecast: Forecast, cutoff: Moment?) -> List<Need> {
+fn stranded(forecast: Forecast, cutoff: Moment?) -> List<Need> {
   // A model is stranded on a system exactly when it needs a driver there and none installs.
   claim every need: Need {
     result.has(need)

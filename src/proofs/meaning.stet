@@ -159,3 +159,9 @@ pub proof fn involves_by_steps(state: State, file_id: Text, credential_id: Str) 
     contains_by_steps(state, file_id, other_id)
   }
 }
+
+pub proof fn newest_is_unique(state: State) {
+  claim every a: Text, b: Text {
+    if is_as_new(state, a, b) and is_as_new(state, b, a) { a == b }
+  }
+}

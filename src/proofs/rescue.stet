@@ -74,19 +74,27 @@ proof fn follows_the_choices(
   decided: [(Need, Choice)],
   chosen: [Chosen],
 ) {
-  spec releases = forecast.catalog.releases
-
   require is_built_from(plan, forecast.catalog, decided, chosen)
-  require choices.are_right(decided, forecast, plan.cutoff, signing, skipped)
+  require choices.are_stranded(decided, forecast, plan.cutoff)
+  require every (need, choice) in decided {
+    choices.is_right(choice, need, forecast, plan.cutoff, signing, skipped)
+  }
 
   claim chooses_rightly(plan, forecast.catalog.state, forecast.question, signing, skipped)
 
+  state = forecast.catalog.state
+  cutoff = plan.cutoff
+  meaning.newest_is_unique(state)
   prove every step in plan.steps {
-    every id in step.systems {
-      any at, release in releases {
-        release.id == step.release and choices.is_kept(decided, skipped, at, id)
-      }
+    every need in step.rescues {
+      choices.is_best(step.release, need, forecast, cutoff, skipped)
+        and choices.is_stranded(need, forecast, cutoff)
+        and meaning.would_accept(state, need.system, signing, forecast.question, cutoff)
     }
+  }
+
+  prove every step in plan.steps {
+    every id in step.systems { choices.is_kept(step.release, id, forecast, cutoff, skipped) }
   }
 
   prove every number, step in plan.steps {
@@ -94,21 +102,41 @@ proof fn follows_the_choices(
       any need in step.rescues { need.system == id and not skipped.has(need.model) }
     }
   } by {
-    each_system_is_wanted(chosen[number], id, forecast.catalog, decided, skipped)
+    each_system_is_wanted(chosen[number], id, forecast, cutoff, signing, skipped, decided)
   }
 }
 
+// A release is only kept on a system for a model that isn't skipped, and that it then rescues.
 proof fn each_system_is_wanted(
   it: Chosen,
   system_id: Text,
-  catalog: Catalog,
-  decided: [(Need, Choice)],
+  forecast: Forecast,
+  cutoff: Moment,
+  signing: Signing,
   skipped: Set<Text>,
+  decided: [(Need, Choice)],
 ) {
-  require is_group(it, catalog, decided), any need in it.rescues { need.system == system_id }
+  spec catalog = forecast.catalog
+
+  require is_group(it, catalog, decided), choices.are_stranded(decided, forecast, cutoff)
   require every (need, choice) in decided {
-    if choice is :rescued_by(at) { choices.is_kept(decided, skipped, at, need.system) }
+    choices.is_right(choice, need, forecast, cutoff, signing, skipped)
   }
 
+  require choices.is_kept(it.release, system_id, forecast, cutoff, skipped)
+  require meaning.would_accept(catalog.state, system_id, signing, forecast.question, cutoff)
+
   claim any need in it.rescues { need.system == system_id and not skipped.has(need.model) }
+
+  meaning.newest_is_unique(catalog.state)
+  prove every (need, choice) in decided {
+    if need.system == system_id
+        and not skipped.has(need.model)
+        and meaning.is_newest_for(catalog.state, it.release, need.model, system_id) {
+      choice is :rescued_by(at)
+        and at < catalog.releases.size
+        and catalog.releases[at].id == it.release
+        and it.rescues.has(need)
+    }
+  }
 }

@@ -145,7 +145,5 @@ proof fn choices_ignore_skip(
         or any it in plan.unrescued { it.model == need.model and it.system == need.system })
   }
 
-  prove every a: Text, b: Text {
-    if meaning.is_as_new(state, a, b) and meaning.is_as_new(state, b, a) { a == b }
-  }
+  meaning.newest_is_unique(state)
 }
