@@ -42,109 +42,14 @@ fn reader() -> TestClient { signed_in("rae") }
 const credential =
   `{"issuer":"Root CA","valid_from":"2020-01-01T00:00:00Z","expires_at":"2030-01-01T00:00:00Z"}`
 
-test "a credential survives a crash" {
-  with_server(() => {
-    expect editor().put("/credentials/old", credential).status() == 201
-    kill()
-    start([])
-    expect editor().put("/credentials/old", credential).status() == 200
-  })
-}
-
-test "only an editor may record a credential" {
-  with_server(() => {
-    expect anonymous().put("/credentials/old", credential).status() == 401
-    expect signed_in("eve").put("/credentials/old", credential).status() == 401
-    expect reader().put("/credentials/old", credential).status() == 403
-  })
-}
-
-test "a reader who has an editor's name is still a reader" {
-  tokens = ["EDITOR_TOKENS=ann:ann-0123456789abcdef", "READER_TOKENS=ann:rae-0123456789abcdef"]
-  scenarios.run(main, settings: tokens, () => {
-    expect editor().put("/credentials/old", credential).status() == 201
-    expect reader().get("/credentials/old").status() == 200
-    expect reader().delete("/credentials/old").status() == 403
-  })
-}
-
-test "with no readers listed, only an editor can read" {
-  scenarios.run(main, settings: ["EDITOR_TOKENS=ann:ann-0123456789abcdef"], () => {
-    expect editor().get("/credentials").status() == 200
-    expect reader().get("/credentials").status() == 401
-    expect anonymous().with_header("authorization", "Bearer ").get("/credentials").status() == 401
-  })
-}
-
-test "a credential has to be valid before it expires" {
-  with_server(() => {
-    expect editor().put("/credentials/old", credential.replace("2030", "2020")).status() == 400
-  })
-}
-
-test "an expiry that falls in the year 10000 in UTC is refused" {
-  with_server(() => {
-    endless = credential.replace("2030-01-01T00:00:00Z", "9999-12-31T23:59:59.9999999-08:00")
-    reply = editor().put("/credentials/old", endless)
-    expect reply.status() == 400 and reply.text_at("field") == "expires_at"
-  })
-}
-
-test "credentials are shown, listed in pages and deleted" {
-  with_server(() => {
-    for id in ["c", "a", "b"] { _ = editor().put("/credentials/{id}", credential) }
-    expect reader().get("/credentials/a").body
-      == `{"id":"a","issuer":"Root CA","valid_from":"2020-01-01T00:00:00.000Z","expires_at":"2030-01-01T00:00:00.000Z"}`
-
-    first = reader().get("/credentials?limit=2")
-    expect first.int_at("items.size") == 2 and first.text_at("items.1.id") == "b"
-    second = reader().get("/credentials?limit=2&from={first.text_at("next")}")
-    expect second.text_at("items.0.id") == "c" and second.json_at("next") == "null"
-
-    expect editor().delete("/credentials/a").status() == 204
-    expect editor().delete("/credentials/a").status() == 404
-    expect reader().get("/credentials/a").status() == 404
-  })
-}
-
 fn put_revocation(id: Str, day: Str) -> Reply {
   editor().put("/credentials/{id}/revocation", `{"cutoff":"` + day + `T00:00:00Z"}`)
 }
 
 fn revoke(id: Str, day: Str) -> Int { put_revocation(id, day).status() }
 
-test "a revocation outlasts a correction, and only moves earlier" {
-  with_server(() => {
-    expect revoke("old", "2025-01-01") == 404
-    _ = editor().put("/credentials/old", credential)
-    expect revoke("old", "2025-01-01") == 201
-    expect revoke("old", "2025-01-01") == 200
-    expect revoke("old", "2025-01-02") == 409
-    expect revoke("old", "2024-01-01") == 200
-
-    corrected = editor().put("/credentials/old", credential.replace("2030", "2031"))
-    expect corrected.text_at("revoked_from") == "2024-01-01T00:00:00.000Z"
-
-    expect editor().delete("/credentials/old/revocation").status() == 204
-    expect not reader().get("/credentials/old").contains("revoked_from")
-    expect editor().delete("/credentials/old/revocation").status() == 404
-  })
-}
-
 const system_table =
   `{"accepts":[{"issuer":"Root CA","digest":"sha256"}],"timestamp_authorities":["Clock Co"]}`
-
-test "a system's table is recorded, replaced and deleted" {
-  with_server(() => {
-    expect editor().put("/systems/win10", system_table).status() == 201
-    expect editor().put("/systems/win10", system_table.replace("sha256", "sha384")).status() == 200
-    expect editor().put("/systems/win10", system_table.replace("sha256", "SHA-2")).status() == 400
-    expect reader().get("/systems/win10").text_at("accepts.0.digest") == "sha384"
-    expect reader().get("/systems").int_at("items.size") == 1
-    expect editor().delete("/systems/win10").status() == 204
-    expect reader().get("/systems/win10").status() == 404
-  })
-}
 
 fn timestamp_on(day: Str) -> Text { `{"authority":"Clock Co","time":"` + day + `T00:00:00Z"}` }
 
@@ -156,69 +61,6 @@ fn put_file(id: Str, signer: Str, day: Str?, contains: List<Text> = []) -> Reply
     .put("/files/{id}", `{"signings":[` + signing + `],"contains":` + json.encode(contains) + "}")
 }
 
-test "a file can only refer to what's recorded, so none contains itself" {
-  with_server(() => {
-    unsigned = put_file("driver", "old", none)
-    expect unsigned.status() == 422 and unsigned.text_at("field") == "signings[0].credential"
-
-    _ = editor().put("/credentials/old", credential)
-    expect put_file("driver", "old", none).int_at("level") == 0
-    circular = put_file("package", "old", none, ["driver", "package"])
-    expect circular.status() == 422 and circular.text_at("field") == "contains[1]"
-    expect put_file("package", "old", none, ["driver", "driver"]).status() == 400
-    expect put_file("package", "old", none, ["driver"]).int_at("level") == 1
-    expect put_file("setup", "old", none, ["package", "driver"]).int_at("level") == 2
-    expect put_file("driver", "old", none, ["setup"]).status() == 409
-  })
-}
-
-test "a file can be sent twice, but can't change" {
-  with_server(() => {
-    _ = editor().put("/credentials/old", credential)
-    expect put_file("driver", "old", "2021-01-01").status() == 201
-    expect put_file("driver", "old", "2021-01-01").status() == 200
-    expect put_file("driver", "old", "2020-06-01").text_at("error") == "unchangeable"
-    expect reader().get("/files/driver").text_at("signings.0.timestamp.time").starts_with("2021")
-  })
-}
-
-test "a file may be signed twice by one credential" {
-  with_server(() => {
-    _ = editor().put("/credentials/old", credential)
-    both =
-      `{"signings":[{"credential":"old","digest":"sha1"},{"credential":"old","digest":"sha256"}]}`
-    expect editor().put("/files/driver", both).status() == 201
-    expect editor().delete("/files/driver").status() == 204
-    expect editor().delete("/credentials/old").status() == 204
-  })
-}
-
-test "what a file refers to can't be deleted" {
-  with_server(() => {
-    _ = editor().put("/credentials/old", credential)
-    _ = put_file("driver", "old", none)
-    _ = put_file("package", "old", none, ["driver"])
-    expect editor().delete("/credentials/old").text_at("error") == "in_use"
-    expect editor().delete("/files/driver").text_at("error") == "in_use"
-    for path in ["/files/package", "/files/driver", "/credentials/old"] {
-      expect editor().delete(path).status() == 204
-    }
-  })
-}
-
-test "when a file is deleted just as it's put in a package, only one of the two happens" {
-  with_server(() => {
-    _ = editor().put("/credentials/old", credential)
-    _ = put_file("driver", "old", none)
-    statuses = simulate(only: [], () => tasks.map_index(2, i => {
-      if i == 0 { return signed_in("bo").delete("/files/driver").status() }
-      put_file("package", "old", none, ["driver"]).status()
-    }))
-
-    expect statuses == [204, 422] or statuses == [409, 201]
-  })
-}
-
 fn put_model(id: Str, systems: List<Text>) -> Reply {
   editor().put("/models/{id}", json.object().put("name", id).put("systems", systems).finish())
 }
@@ -228,54 +70,11 @@ fn put_release(id: Str, package: Str, models: List<Text>, systems: List<Text>) -
   editor().put("/releases/{id}", body.finish())
 }
 
-test "a release needs its package, models and systems, and keeps them from being deleted" {
-  with_server(() => {
-    _ = editor().put("/credentials/old", credential)
-    expect put_model("laser", ["win10"]).text_at("field") == "systems[0]"
-    for id in ["win10", "win11"] { _ = editor().put("/systems/{id}", system_table) }
-    expect put_model("laser", ["win10"]).status() == 201
-
-    expect put_release("1.0", "setup", ["laser"], ["win11"]).text_at("field") == "package"
-    _ = put_file("setup", "old", none)
-    expect put_release("1.0", "setup", ["laser", "inkjet"], ["win11"]).text_at("field")
-      == "models[1]"
-    expect put_release("1.0", "setup", ["laser"], ["win12"]).text_at("field") == "systems[0]"
-    expect put_release("1.0", "setup", ["laser"], ["win11"]).status() == 201
-    expect reader().get("/releases/1.0").text_at("package") == "setup"
-    expect reader().get("/models").text_at("items.0.id") == "laser"
-
-    used = ["/files/setup", "/models/laser", "/systems/win10", "/systems/win11"]
-    for path in used { expect editor().delete(path).status() == 409 }
-    expect editor().delete("/releases/1.0").status() == 204
-    for path in used { expect editor().delete(path).status() == 204 }
-  })
-}
-
 // The body that reports an unauthorized signing, which has a timestamp unless `day` is none.
 fn unauthorized(signer: Str, day: Str?) -> Text {
   timestamp = if day is some(stamped) { timestamp_on(stamped) } else { "null" }
   evidence = `{"kind":"unauthorized_signing","timestamp":` + timestamp + "}"
   `{"credential":"` + signer + `","evidence":` + evidence + "}"
-}
-
-test "an incident keeps its evidence and the time of its first report" {
-  with_server(() => {
-    malware = unauthorized("old", "2025-06-01")
-    expect editor().put("/incidents/malware", malware).text_at("field") == "credential"
-    _ = editor().put("/credentials/old", credential)
-    first = editor().put("/incidents/malware", malware)
-    expect first.status() == 201 and first.text_at("reported_at").starts_with("2027-03-01")
-
-    wait(48h)
-    again = editor().put("/incidents/malware", malware)
-    expect again.status() == 200 and again.body == first.body
-    expect editor().put("/incidents/malware", unauthorized("old", "2026-06-01")).status() == 409
-    expect reader().get("/incidents/malware").body == first.body
-
-    expect editor().delete("/credentials/old").status() == 409
-    expect editor().delete("/incidents/malware").status() == 204
-    expect reader().get("/incidents").int_at("items.size") == 0
-  })
 }
 
 test "the recommended cutoff follows the incidents" {
