@@ -107,121 +107,7 @@ test "whatever fails, the recommended cutoff covers every incident that was ackn
   })
 }
 
-type Kind = credentials | systems | files | models | releases | incidents
 type Name = a | b  // With only two, steps often name the same record.
-
-// A PUT's record refers to the records that are called `target`.
-type Action = put(Kind, Name, Name) | delete(Kind, Name) | lose_power
-type Actions = List<Action> where it.size <= 24
-
-// A record's fields as they're sent and shown, and the paths of the records that it refers to.
-data Sent { fields: Text, refers_to: List<Text> = [] }
-
-// In each template, $ stands for `target`. The file b is a package.
-fn record_for(kind: Kind, name: Name, target: Name) -> Sent {
-  signings = `"signings":[{"credential":"$","digest":"sha1"}]`
-  template = match kind {
-    :credentials => Sent {
-      fields: `"issuer":"$","valid_from":"2020-01-01T00:00:00.000Z","expires_at":"2030-01-01T00:00:00.000Z"`,
-    }
-    :systems => Sent {
-      fields: `"accepts":[{"issuer":"$","digest":"md5","signed_before":"2021-01-01T00:00:00.000001Z"}],"timestamp_authorities":["$"]`,
-    }
-    :files if name == :a => Sent {
-      fields: signings + `,"contains":[]`,
-      refers_to: ["/credentials/$"],
-    }
-    :files => Sent {
-      fields: signings + `,"contains":["$"]`,
-      refers_to: ["/credentials/$", "/files/$"],
-    }
-    :models => Sent { fields: `"name":"Laser","systems":["$"]`, refers_to: ["/systems/$"] }
-    :releases => Sent {
-      fields: `"package":"$","models":["$"],"systems":["$"],"released_at":"2023-01-01T00:00:00.000Z"`,
-      refers_to: ["/files/$", "/models/$", "/systems/$"],
-    }
-    :incidents => Sent {
-      fields: `"credential":"$","evidence":{"kind":"suspected_theft","since":"2022-01-01T00:00:00.000Z"},"note":"$"`,
-      refers_to: ["/credentials/$"],
-    }
-  }
-
-  Sent {
-    fields: template.fields.replace("$", target.name),
-    refers_to: template.refers_to.map(path => path.replace("$", target.name)),
-  }
-}
-
-fn path_of(kind: Kind, name: Name) -> Text { "/{kind.name}/{name.name}" }
-
-// Takes one action on both the server and `recorded`, which is by path.
-fn take_action(edit recorded: Map<Text, Sent>, action: Action) {
-  match action {
-    :put(kind, name, target) => {
-      path = path_of(kind, name)
-      sent = record_for(kind, name, target)
-      expected = match recorded.get(path) {
-        _ if not sent.refers_to.all(other => recorded.has(other)) => 422
-        none => 201
-        some(earlier) => if kind is :files | :incidents and earlier != sent { 409 } else { 200 }
-      }
-
-      expect editor().put(path, "\{{sent.fields}}").status() == expected
-      if expected < 300 { recorded[path] = sent }
-    }
-    :delete(kind, name) => {
-      path = path_of(kind, name)
-      is_used = recorded.any((_, sent) => sent.refers_to.has(path))
-      expected = if not recorded.has(path) { 404 } else if is_used { 409 } else { 204 }
-      expect editor().delete(path).status() == expected
-      if expected == 204 { _ = recorded.swap_remove(path) }
-    }
-    :lose_power => {
-      power_loss()
-      start([])
-    }
-  }
-}
-
-test "the server keeps just the records that it acknowledged, as they were sent" (
-  actions: Actions,
-) {
-  set_time_limit(120s)
-  with_server(() => {
-    var recorded = Map<Text, Sent>()
-    for kind in Kind.all {
-      for name in Name.all { take_action(edit recorded, :put(kind, name, :a)) }
-    }
-
-    for action in actions { take_action(edit recorded, action) }
-    take_action(edit recorded, :lose_power)
-    for kind in Kind.all {
-      for name in Name.all {
-        shown = reader().get(path_of(kind, name))
-        if recorded.get(path_of(kind, name)) is some(sent) {
-          expect shown.body.starts_with(`{"id":"` + name.name + `",` + sent.fields)
-        } else {
-          expect shown.status() == 404
-        }
-      }
-    }
-  })
-}
-
-// This runs many times, each with another fault.
-test "whatever fails, an acknowledged record of any kind is kept" {
-  set_time_limit(120s)
-  kind = each(Kind.all)
-  with_server(() => {
-    var recorded = Map<Text, Sent>()
-    for earlier in Kind.all[..Int(kind)] { take_action(edit recorded, :put(earlier, :a, :a)) }
-
-    body = "\{{record_for(kind, :a, :a).fields}}"
-    reply = simulate(() => editor().put(path_of(kind, :a), body))
-    if reply.end is :status(201) { expect reader().get(path_of(kind, :a)).status() == 200 }
-    for path, _ in recorded { expect reader().get(path).status() == 200 }
-  })
-}
 
 // The laser's only release has a driver from 2024, inside a package that another credential signed.
 // The inkjet has a release from 2021, and one from 2022 that has no timestamp.
@@ -1332,174 +1218,6 @@ test "each report over HTTP is the proved answer" (
 }
 
 const first_time = "0000-01-01T00:00:00.000Z"
-const last_time = "9999-12-31T23:59:59.999999Z"
-
-// A place where a body has a time, which $ stands for. `shown_as` is the reply's field.
-data TimeField { path: Text, body: Text, shown_as: Text }
-
-fn every_time_field() -> List<TimeField> {
-  stamp = `"timestamp":{"authority":"a","time":"$"}`
-  [
-    TimeField {
-      path: "/credentials/b",
-      body: `{"issuer":"a","valid_from":"$","expires_at":"` + last_time + `"}`,
-      shown_as: "valid_from",
-    },
-    TimeField {
-      path: "/credentials/b",
-      body: `{"issuer":"a","valid_from":"` + first_time + `","expires_at":"$"}`,
-      shown_as: "expires_at",
-    },
-    TimeField {
-      path: "/credentials/a/revocation",
-      body: `{"cutoff":"$"}`,
-      shown_as: "revoked_from",
-    },
-    TimeField {
-      path: "/systems/b",
-      body: `{"accepts":[{"issuer":"a","digest":"md5","signed_before":"$"}],"timestamp_authorities":[]}`,
-      shown_as: "accepts.0.signed_before",
-    },
-    TimeField {
-      path: "/files/b",
-      body: `{"signings":[{"credential":"a","digest":"md5",` + stamp + "}]}",
-      shown_as: "signings.0.timestamp.time",
-    },
-    TimeField {
-      path: "/releases/b",
-      body: `{"package":"a","models":[],"systems":[],"released_at":"$"}`,
-      shown_as: "released_at",
-    },
-    TimeField {
-      path: "/incidents/b",
-      body: `{"credential":"a","evidence":{"kind":"unauthorized_signing",` + stamp + "}}",
-      shown_as: "evidence.timestamp.time",
-    },
-    TimeField {
-      path: "/incidents/b",
-      body: `{"credential":"a","evidence":{"kind":"suspected_theft","since":"$"}}`,
-      shown_as: "evidence.since",
-    },
-  ]
-}
-
-test "a record takes just the times that a question does, and shows them as RFC 3339" (
-  drawn: Moment,
-) {
-  set_time_limit(120s)
-  [first, last] = [first_time, last_time].filter_map(text => time.parse(text)) else panic("a typo")
-  with_server(() => {
-    _ = editor().put("/credentials/a", credential)
-    _ = put_file("a", "a", none)
-    for moment in [drawn, first - 1us, first, last, last + 1us] {
-      text = "{moment}"
-      can_ask = reader().get("/credentials/a/impact?cutoff={text.percent_encode()}").status() == 200
-      expect can_ask == (first <= moment <= last)
-      for field in every_time_field() {
-        reply = editor().put(field.path, field.body.replace("$", text))
-        has_no_life = field.body.contains(text)  // It would expire just as it became valid.
-        if can_ask and field.path == "/files/b" and moment > Clock.now() + 24h {
-          expect is_in_the_future(reply, "signings[0].timestamp.time")
-          expect editor().delete(field.path).status() == 404
-        } else if can_ask and not has_no_life {
-          expect reply.status() == 201 and moment_at(reply, field.shown_as) == moment
-          expect editor().delete(field.path).status() == 204
-        } else {
-          expect reply.status() == 400 and editor().delete(field.path).status() == 404
-        }
-      }
-    }
-  })
-}
-
-type ParamName = cutoff | at | signed_at | skip | from | limit | other(Text)
-data Param { name: ParamName, is_blank: Bool }
-type Params = List<Param> where it.size <= 3
-
-// Each value is one that a route which reads the name would accept.
-fn Param.pair(self) -> (Text, Text) {
-  (name, value) = match @name {
-    :cutoff => ("cutoff", "2024-01-01T00:00:00.000Z")
-    :at => ("at", "2031-01-01T00:00:00.000Z")
-    :signed_at => ("signed_at", "2023-01-01")
-    :skip => ("skip", "a")
-    :from => ("from", "")
-    :limit => ("limit", "1")
-    :other(text) => ("x{text.percent_encode()}", "1")
-  }
-
-  (name, if @is_blank { "" } else { value })
-}
-
-// `names` are those that README.md gives the route, and `status` is its reply to a good request.
-data Route { method: Text, path: Text, body: Text = "", names: List<Text> = [], status: Int = 200 }
-
-fn every_route() -> List<Route> {
-  revocation = "/credentials/a/revocation"
-  var routes: List<Route> = [
-    Route { method: "GET", path: "/credentials/a/coverage" },
-    Route { method: "GET", path: "/credentials/a/recommendation" },
-    Route { method: "GET", path: "/credentials/a/impact", names: ["cutoff", "at"] },
-    Route {
-      method: "GET",
-      path: "/credentials/a/rescue?with=spare&digest=md5&authority=a",
-      names: ["cutoff", "at", "signed_at", "skip"],
-    },
-    Route { method: "GET", path: "/credentials/a/timeline", names: ["at"] },
-    Route {
-      method: "PUT",
-      path: revocation,
-      body: `{"cutoff":"2026-01-01T00:00:00Z"}`,
-      status: 201,
-    },
-    Route { method: "DELETE", path: revocation, status: 204 },
-    Route {
-      method: "POST",
-      path: "/releases/a/reissue",
-      body: `{"suffix":"2","signing":{"credential":"a","digest":"md5"},"systems":[],"files":[{"file":"a","after":[]}]}`,
-      status: 201,
-    },
-  ]
-
-  for kind in Kind.all {
-    body = "\{{record_for(kind, :a, :a).fields}}"
-    routes.append([
-      Route { method: "GET", path: "/{kind.name}", names: ["from", "limit"] },
-      Route { method: "GET", path: path_of(kind, :a) },
-      Route { method: "PUT", path: path_of(kind, :b), body, status: 201 },
-      Route { method: "DELETE", path: path_of(kind, :b), status: 204 },
-    ])
-  }
-
-  routes
-}
-
-test "a route either uses all that it's asked, or refuses" (params: Params) {
-  set_time_limit(120s)
-  pairs = params.map(param => param.pair())
-  query = pairs.map(((name, value)) => "{name}={value}").join("&")
-  has_repeats = Set.of(pairs.map(pair => pair.0)).size < pairs.size
-  with_server(() => {
-    var recorded = Map<Text, Sent>()
-    for kind in Kind.all { take_action(edit recorded, :put(kind, :a, :a)) }
-    put_new("/credentials/spare", credential)
-
-    for route in every_route() {
-      target = "{route.path}{if route.path.has('?') { "&" } else { "?" }}{query}"
-      reply = editor().call(route.method, target, route.body)
-      is_usable = not has_repeats and pairs.all(((name, value)) => {
-        route.names.has(name) and (value != "" or name == "from")
-      })
-
-      expect reply.status() == if is_usable { route.status } else { 400 }
-      for (name, value) in pairs {
-        if is_usable and name is "cutoff" | "at" { expect reply.text_at(name) == value }
-      }
-
-      if route.method == "GET" { expect editor().call("GET", target, "\{}").status() == 400 }
-    }
-  })
-}
 
 // Sends each kind of record, for the two tests below to copy and vary. They find each route by
 // themselves, including any that's added later.

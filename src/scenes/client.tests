@@ -112,3 +112,11 @@ pub fn expect_created(reply: Reply) { expect reply.status() == 201 }
 pub fn is_refused(reply: Reply, status: Int, field: Str) -> Bool {
   reply.status() == status and reply.text_at("field") == field
 }
+
+pub fn is_in_the_future(reply: Reply, field: Str) -> Bool {
+  is_refused(reply, 422, field) and reply.text_at("error") == "in_the_future"
+}
+
+pub fn moment_at(reply: Reply, field: Str) -> Moment {
+  time.parse(reply.text_at(field)) else panic("it isn't a time")
+}
