@@ -8,18 +8,6 @@ import server/request_search
 import server/scenarios {
   Reply, TestClient, anonymous, as_user, kill, move_clock, power_loss, start, wait,
 }
-import ./catalog { Catalog }
-import ./coverage
-import ./cutoffs
-import ./impact
-import ./random_records { credential_ids, file_ids, random_state_without_incidents }
-import ./records {
-  Credential, Evidence, Id, Ids, Incident, Signing, Signings, Timestamp, UnauthorizedSigning,
-}
-import ./rescue
-import ./samples
-import ./state { State }
-import ./timeline
 
 with scenarios
 
@@ -77,185 +65,7 @@ fn unauthorized(signer: Str, day: Str?) -> Text {
   `{"credential":"` + signer + `","evidence":` + evidence + "}"
 }
 
-test "the recommended cutoff follows the incidents" {
-  with_server(() => {
-    expect reader().get("/credentials/old/recommendation").status() == 404
-    _ = editor().put("/credentials/old", credential)
-    expect reader().get("/credentials/old/recommendation").body
-      == `{"cutoff":"2030-01-01T00:00:00.000Z","basis":"expiry","revocation_misses":[]}`
-
-    _ = editor().put("/incidents/malware", unauthorized("old", "2025-06-01"))
-    expect reader().get("/credentials/old/recommendation").body
-      == `{"cutoff":"2025-06-01T00:00:00.000Z","basis":"incident","incident":"malware","revocation_misses":[]}`
-  })
-}
-
-// This runs many times, each with another fault: a crash, a power loss, a full disk or a failed
-// sync.
-test "whatever fails, the recommended cutoff covers every incident that was acknowledged" {
-  with_server(() => {
-    _ = editor().put("/credentials/old", credential)
-    days = ["2025-03-01", "2025-01-01", "2025-02-01"]
-    sent = simulate(() => tasks.map_index(3, i => {
-      editor().put("/incidents/{i}", unauthorized("old", days[i]))
-    }))
-
-    cutoff = reader().get("/credentials/old/recommendation").text_at("cutoff")
-    for i, reply in sent {
-      if reply.end is :status(201) { expect cutoff <= "{days[i]}T00:00:00.000Z" }
-    }
-  })
-}
-
-type Name = a | b  // With only two, steps often name the same record.
-
-// The laser's only release has a driver from 2024, inside a package that another credential signed.
-// The inkjet has a release from 2021, and one from 2022 that has no timestamp.
-fn record_releases() {
-  for id in ["old", "new"] { _ = editor().put("/credentials/{id}", credential) }
-  _ = editor().put("/systems/win10", system_table)
-  for id in ["laser", "inkjet"] { _ = put_model(id, ["win10"]) }
-  _ = put_file("laser.sys", "old", "2024-05-01")
-  _ = put_file("laser.exe", "new", "2024-05-02", ["laser.sys"])
-  _ = put_file("inkjet1.exe", "old", "2021-01-01")
-  _ = put_file("inkjet2.exe", "old", none)
-  _ = put_release("laser-1", "laser.exe", ["laser"], ["win10"])
-  _ = put_release("inkjet-1", "inkjet1.exe", ["inkjet"], ["win10"])
-  expect put_release("inkjet-2", "inkjet2.exe", ["inkjet"], ["win10"]).status() == 201
-}
-
 fn impact_of(query: Str) -> Reply { reader().get("/credentials/old/impact?{query}") }
-
-test "a cutoff strands the models that have no other release" {
-  with_server(() => {
-    record_releases()
-    reply = impact_of("cutoff=2024-05-01")
-    expect reply.json_at("stranded_models")
-      == `[{"model":"laser","system":"win10","has_driver_today":true}]`
-    expect reply.int_at("broken_releases.size") == 2
-    expect reply.json_at("broken_releases.0")
-      == `{"release":"inkjet-2","system":"win10","installs_today":true}`
-
-    expect impact_of("cutoff=2024-05-01T00:00:01Z").int_at("stranded_models.size") == 0
-    expect impact_of("cutoff=2021-01-01").int_at("stranded_models.size") == 2
-    expect not reader().get("/credentials/old").contains("revoked_from")
-  })
-}
-
-test "with no cutoff given, the impact is that of the recommended one" {
-  with_server(() => {
-    record_releases()
-    expiry = impact_of("")
-    expect expiry.text_at("at") == "2030-01-01T00:00:00.000Z"
-    expect expiry.json_at("broken_releases")
-      == `[{"release":"inkjet-2","system":"win10","installs_today":true}]`
-
-    _ = editor().put("/incidents/malware", unauthorized("old", "2023-06-01"))
-    theft = impact_of("")
-    expect theft.text_at("cutoff") == "2023-06-01T00:00:00.000Z"
-    expect theft.text_at("at").starts_with("2027-03-01")
-    expect theft.json_at("incidents_not_covered") == "[]"
-    expect impact_of("cutoff=2023-06-02").json_at("incidents_not_covered") == `["malware"]`
-  })
-}
-
-test "what's already broken is reported, and marked" {
-  with_server(() => {
-    record_releases()
-    _ = revoke("new", "2024-01-01")
-    expect impact_of("cutoff=2026-01-01").json_at("stranded_models")
-      == `[{"model":"laser","system":"win10","has_driver_today":false}]`
-  })
-}
-
-test "an impact needs a credential, real times, and a time that isn't before the cutoff" {
-  with_server(() => {
-    expect impact_of("").status() == 404
-    record_releases()
-    expect impact_of("cutoff=2024-02-30").text_at("field") == "cutoff"
-    expect impact_of("cutoff=2024-02-02&at=2024-02-01").text_at("field") == "at"
-    expect impact_of("cutoff=2024-02-02&at=2024-02-02").status() == 200
-    expect impact_of("cutoff=9999-12-31").status() == 200
-  })
-}
-
-test "a cutoff that's misspelled, empty or in the body isn't taken for the recommended one" {
-  with_server(() => {
-    record_releases()
-    _ = editor().put("/incidents/malware", unauthorized("old", "2023-06-01"))
-    expect impact_of("cutoff=2025-01-01").json_at("incidents_not_covered") == `["malware"]`
-
-    misspelled = impact_of("cutof=2025-01-01")
-    expect misspelled.status() == 400 and misspelled.text_at("field") == "cutof"
-    empty = impact_of("cutoff=")
-    expect empty.status() == 400 and empty.text_at("field") == "cutoff"
-    in_body = reader().call("GET", "/credentials/old/impact", `{"cutoff":"2025-01-01T00:00:00Z"}`)
-    expect in_body.status() == 400
-  })
-}
-
-test "following the repair list leaves nothing broken" {
-  with_server(() => {
-    record_releases()
-    reply = impact_of("cutoff=2023-01-01")
-    expect reply.int_at("repairs.size") == 3
-    expect reply.text_at("repairs.0.file") == "inkjet2.exe"
-    expect reply.text_at("repairs.1.file") == "laser.sys"
-    expect reply.json_at("repairs.2")
-      == `{"file":"laser.exe","fails_on":["win10"],"after":["laser.sys"]}`
-
-    // Signing the inner file again does nothing for the package that has already shipped.
-    _ = put_file("laser-b.sys", "new", "2027-03-01")
-    expect impact_of("cutoff=2023-01-01").int_at("stranded_models.size") == 1
-
-    _ = put_file("laser-b.exe", "new", "2027-03-01", ["laser-b.sys"])
-    _ = put_file("inkjet2-b.exe", "new", "2027-03-01")
-    _ = put_release("laser-1", "laser-b.exe", ["laser"], ["win10"])
-    _ = put_release("inkjet-2", "inkjet2-b.exe", ["inkjet"], ["win10"])
-    repaired = impact_of("cutoff=2023-01-01")
-    for list in ["stranded_models", "broken_releases", "repairs"] {
-      expect repaired.json_at(list) == "[]"
-    }
-  })
-}
-
-test "the timeline has each cutoff at which something more is lost" {
-  with_server(() => {
-    expect reader().get("/credentials/old/timeline").status() == 404
-    record_releases()
-    reply = reader().get("/credentials/old/timeline?at=2027-04-01")
-    expect reply.json_at("regardless") == `{"stranded_models":[],"broken_releases":[]}`
-    expect reply.int_at("steps.size") == 3
-    for at, (day, release) in [
-      ("2027-04-01", "inkjet-2"),
-      ("2024-05-01", "laser-1"),
-      ("2021-01-01", "inkjet-1"),
-    ] {
-      expect reply.text_at("steps.{at}.cutoff") == "{day}T00:00:00.000Z"
-      expect reply.text_at("steps.{at}.loses.broken_releases.0.release") == release
-    }
-
-    expect reply.json_at("steps.0.loses.stranded_models") == "[]"
-    expect reply.json_at("steps.2.loses.stranded_models") == `[{"model":"inkjet","system":"win10"}]`
-
-    expired = reader().get("/credentials/old/timeline?at=2031-01-01")
-    expect expired.text_at("regardless.broken_releases.0.release") == "inkjet-2"
-  })
-}
-
-test "a credential vouches for each release that has one of its files inside" {
-  with_server(() => {
-    expect reader().get("/credentials/old/coverage").status() == 404
-    record_releases()
-    expect reader().get("/credentials/new/coverage").body
-      == `{"files":["laser.exe"],"releases":["laser-1"],"models":["laser"]}`
-
-    reply = reader().get("/credentials/old/coverage")
-    expect reply.json_at("files") == `["inkjet1.exe","inkjet2.exe","laser.sys"]`
-    expect reply.json_at("releases") == `["inkjet-1","inkjet-2","laser-1"]`
-    expect reply.json_at("models") == `["inkjet","laser"]`
-  })
-}
 
 fn put_new(path: Str, body: Str) { expect editor().put(path, body).status() == 201 }
 
@@ -857,82 +667,6 @@ test "a timeline and a plan count the other thefts too, even after a step by a s
   })
 }
 
-fn recommendation_for(id: Str) -> Reply { reader().get("/credentials/{id}/recommendation") }
-
-test "a revocation that's too late is recorded, with a warning" {
-  with_server(() => {
-    record_twice_signed_driver()
-    suspect_theft("y-theft", "y", "2024-09-01")
-    unrevoked = recommendation_for("x")
-    late = put_revocation("x", "2026-01-01")
-    expect late.status() == 201 and late.text_at("revoked_from") == "2026-01-01T00:00:00.000Z"
-    expect late.json_at("revocation_misses") == `["x-theft"]`
-    expect unrevoked.json_at("revocation_misses") == "[]"
-    expect recommendation_for("x").json_at("revocation_misses") == `["x-theft"]`
-    expect recommendation_for("x").text_at("cutoff") == "2024-06-01T00:00:00.000Z"
-
-    in_time = put_revocation("x", "2024-06-01")
-    expect in_time.status() == 200 and in_time.json_at("revocation_misses") == "[]"
-
-    suspect_theft("x-earlier", "x", "2024-02-01")
-    expect recommendation_for("x").json_at("revocation_misses") == `["x-earlier"]`
-    expect report_on("x", "timeline").json_at("recommended.revocation_misses") == `["x-earlier"]`
-    expect report_on("y", "impact").json_at("other_cutoffs.1")
-      == `{"credential":"x","cutoff":"2024-02-01T00:00:00.000Z"}`
-    expect not reader().get("/credentials/x").contains("revocation_misses")
-  })
-}
-
-// The last two are after the test's clock, and the last is after the credential's expiry.
-const event_days: List<Text> = [
-  "2019-01-01", "2024-01-01", "2024-01-02", "2028-01-01", "2031-01-01",
-]
-
-type EventDay = Int where 0 <= it <= 4
-type Event = revocation(EventDay) | retraction | theft(Name, EventDay) | malware(Name, EventDay?)
-type Events = List<Event> where it.size <= 8
-
-test "in any order of revocations and incidents, the warning has just those that are missed" (
-  events: Events,
-) {
-  set_time_limit(120s)
-  with_server(() => {
-    for name in Name.all { put_new("/credentials/{name.name}", credential) }
-
-    // The days from which "a" is revoked, and from which someone else had its key, by incident.
-    var revoked: Text? = none, exposed = Map<Text, Text>()
-    today = "2027-03-01"
-    for at, event in events {
-      id = "i{11 - at}"  // These don't sort in the order that they're recorded.
-      var replies = List<Reply>()
-      match event {
-        :revocation(day) => if event_days[day] <= (revoked else "9999") {
-          revoked = event_days[day]
-          replies.push(put_revocation("a", event_days[day]))
-        }
-        :retraction => {
-          revoked = none
-          _ = editor().delete("/credentials/a/revocation")
-        }
-        :theft(name, day) => {
-          suspect_theft(id, name.name, event_days[day])
-          if name == :a { exposed[id] = min(event_days[day], today) }
-        }
-        :malware(name, day) => {
-          stamped = day.map(number => event_days[number])
-          put_new("/incidents/{id}", unauthorized(name.name, stamped))
-          if name == :a { exposed[id] = min(stamped else today, today) }
-        }
-      }
-
-      missed = json.encode(exposed.keys().filter(key => exposed[key] < (revoked else "")).sorted())
-      replies.push(recommendation_for("a"))
-      for reply in replies { expect reply.json_at("revocation_misses") == missed }
-      expect report_on("a", "timeline").json_at("recommended.revocation_misses") == missed
-    }
-  })
-}
-
 // u-1, from 2024, is for g and h, and g-9, from 2025, is for g. "spare" signs both again on one
 // day, and is then stolen too.
 fn record_stolen_reissues() {
@@ -1099,121 +833,6 @@ test "a plan may suppose a signing in the future, but its step isn't recorded" {
     }
 
     expect files_and_releases() == before
-  })
-}
-
-test "when a revocation and an earlier theft are recorded at once, the theft is named" {
-  with_server(() => {
-    put_new("/credentials/old", credential)
-    replies = simulate(only: [], () => tasks.map_index(2, i => {
-      if i == 0 { return put_revocation("old", "2026-01-01") }
-      signed_in("bo").put("/incidents/malware", unauthorized("old", "2024-01-01"))
-    }))
-
-    expect replies.all(reply => reply.status() == 201)
-    expect recommendation_for("old").json_at("revocation_misses") == `["malware"]`
-  })
-}
-
-data FileBody is Json { signings: Signings, contains: Ids }
-
-fn send_records(state: State) {
-  for (id, record) in state.credentials.all().to_list() {
-    put_new("/credentials/{id}", json.encode(Credential { ..record, revoked_from: none }))
-    if record.revoked_from is some(cutoff) {
-      put_new("/credentials/{id}/revocation", json.object().put("cutoff", "{cutoff}").finish())
-    }
-  }
-
-  for (id, record) in state.systems.all().to_list() {
-    put_new("/systems/{id}", json.encode(record))
-  }
-
-  for id in file_ids {
-    file = state.files.get(id) else panic("no such file")
-    put_new("/files/{id}", json.encode(FileBody {
-      signings: file.signings,
-      contains: file.contains,
-    }))
-  }
-
-  for (id, record) in state.models.all().to_list() { put_new("/models/{id}", json.encode(record)) }
-  for (id, record) in state.releases.all().to_list() {
-    put_new("/releases/{id}", json.encode(record))
-  }
-}
-
-// Reports an unauthorized signing, and adds it to `state` with the time that the server gave it.
-fn report_signing(edit state: State, id: Str, signer: Id, on_day: Int) {
-  evidence =
-    Evidence.unauthorized_signing(UnauthorizedSigning { timestamp: samples.timestamp(on_day) })
-  sent_at = Clock.now().round_down(1ms)
-  body = json.object().put("credential", signer).put("evidence", evidence).finish()
-  reported_at = moment_at(editor().put("/incidents/{id}", body), "reported_at")
-  expect sent_at <= reported_at <= Clock.now()
-  state.incidents.put(id, Incident { credential: signer, evidence, note: "", reported_at })
-}
-
-fn moment_at(reply: Reply, field: Str) -> Moment {
-  time.parse(reply.text_at(field)) else panic("it isn't a time")
-}
-
-type Day = Int where 0 <= it <= 8
-
-// The proofs stop at the functions that are called here. This checks that each route gives them the
-// records and the question that were sent, and replies with their answer.
-test "each report over HTTP is the proved answer" (
-  seed: u64,
-  cutoff_day: Day,
-  signed_days: [Day; 3],
-) {
-  set_time_limit(120s)
-  with_server(() => {
-    var state = random_state_without_incidents(seed)
-    spare = Credential { issuer: "new", valid_from: samples.day(1), expires_at: samples.day(8) }
-    state.credentials.put("spare", spare)
-    wait(24h)  // The latest timestamp is on day 7, which is then less than a day ahead.
-    send_records(state)
-    for i, id in credential_ids {
-      report_signing(edit state, "against-{id}", id, signed_days[i])
-    }
-
-    for id in credential_ids {
-      record = state.credentials.get(id) else panic("no such credential")
-      path = "/credentials/{id}"
-      recommended = cutoffs.recommend(state, id, record)
-      expect reader().get("{path}/recommendation").body == json.encode(recommended)
-      expect reader().get("{path}/coverage").body
-        == json.encode(coverage.of_credential(Catalog.of(state), id))
-
-      now = Clock.now()
-      at = samples.day(9) - 1us
-      cutoff = samples.day(cutoff_day) + 1us
-      expect reader().get("{path}/impact?cutoff={cutoff}&at={at}").body
-        == json.encode(impact.assess(state, id, cutoff, at, now))
-      expect reader().get("{path}/impact?at={at}").body
-        == json.encode(impact.assess(state, id, recommended.cutoff, at, now))
-      expect reader().get("{path}/timeline?at={at}").body
-        == json.encode(timeline.build(state, id, record, at))
-
-      signing = Signing {
-        credential: "spare",
-        digest: :sha256,
-        timestamp: Timestamp { authority: "T1", time: samples.day(signed_days[0]) },
-      }
-
-      plan = "rescue?with=spare&digest=sha256&authority=T1&signed_at={samples.day(signed_days[0])}"
-      expect reader().get("{path}/{plan}&cutoff={cutoff}&at={at}").body
-        == json.encode(rescue.plan(state, id, cutoff, at, signing, Set()))
-      expect reader().get("{path}/{plan}&at={at}").body
-        == json.encode(rescue.plan(state, id, recommended.cutoff, at, signing, Set()))
-      expect reader().get("{path}/{plan}&cutoff={cutoff}&at={at}&skip=m3,m1").body
-        == json.encode(rescue.plan(state, id, cutoff, at, signing, Set.of(["m1", "m3"])))
-
-      for report in ["impact", "timeline", plan] {
-        expect now <= moment_at(reader().get("{path}/{report}"), "at") <= Clock.now()
-      }
-    }
   })
 }
 

@@ -105,6 +105,18 @@ pub fn put_release(
 
 pub fn put_incident(id: Str, report: Str) -> Reply { editor().put("/incidents/{id}", report) }
 
+// ## Asking questions
+
+pub fn get_recommendation(id: Str) -> Reply { reader().get("/credentials/{id}/recommendation") }
+
+pub fn get_impact(id: Str, query: Str = "at=2027-01-01") -> Reply {
+  reader().get("/credentials/{id}/impact?{query}")
+}
+
+pub fn get_timeline(id: Str, query: Str = "at=2027-01-01") -> Reply {
+  reader().get("/credentials/{id}/timeline?{query}")
+}
+
 // ## Reading replies
 
 pub fn expect_created(reply: Reply) { expect reply.status() == 201 }
