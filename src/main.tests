@@ -109,137 +109,12 @@ const rescue_query =
 
 fn plan_for(query: Str) -> Reply { reader().get("/credentials/old/rescue?{query}") }
 
-const step_b =
-  `{"release":"b-1","rescues":[{"model":"b","system":"win11"},{"model":"bx","system":"win11"}],`
-    + `"systems":["win11"],"files":[{"file":"b.sys","after":[]},{"file":"core.dll","after":[]},`
-    + `{"file":"b1.exe","after":["b.sys","core.dll"]}]}`
-
-const step_a = `{"release":"a-2","rescues":[{"model":"a","system":"win11"}],`
-  + `"systems":["win11"],"files":[{"file":"a2.exe","after":["core.dll"]}]}`
-
 const left_stranded = `[{"model":"a","system":"win7","reason":"not_accepted"},{"model":"d","system":"win11","reason":"no_release"}]`
-
-test "a rescue signs just what gives each stranded model a driver" {
-  with_server(() => {
-    record_theft()
-    expect plan_for(rescue_query).body
-      == `{"cutoff":"2024-01-01T00:00:00.000Z","at":"2027-01-01T00:00:00.000Z","incidents_not_covered":[],`
-        + `"other_cutoffs":[],"steps":[`
-        + step_b
-        + ","
-        + step_a
-        + `],"unrescued":`
-        + left_stranded
-        + "}"
-
-    late = plan_for("{rescue_query}&cutoff=2024-01-02")
-    expect late.json_at("incidents_not_covered") == `["theft"]`
-  })
-}
-
-test "a replacement that more systems accept rescues more" {
-  with_server(() => {
-    record_theft()
-    reply = plan_for(rescue_query.replace("new", "legacy"))
-    older = `{"release":"a-1","rescues":[{"model":"a","system":"win7"}],`
-      + `"systems":["win7"],"files":[{"file":"a1.exe","after":["core.dll"]}]}`
-    expect reply.json_at("steps") == "[{step_b},{older},{step_a}]"
-    expect reply.json_at("unrescued") == `[{"model":"d","system":"win11","reason":"no_release"}]`
-  })
-}
-
-test "a signing from before the replacement is valid rescues nothing" {
-  with_server(() => {
-    record_theft()
-    reply = plan_for(rescue_query.replace("2026-01-01", "2024-12-31"))
-    expect reply.json_at("steps") == "[]" and reply.int_at("unrescued.size") == 5
-    for at, expected in [
-      "a win11 not_accepted",
-      "a win7 not_accepted",
-      "b win11 not_accepted",
-      "bx win11 not_accepted",
-      "d win11 no_release",
-    ] {
-      fields = ["model", "system", "reason"].map(field => reply.text_at("unrescued.{at}.{field}"))
-      expect fields.join(" ") == expected
-    }
-  })
-}
-
-test "the new signing is made now, unless a time is given" {
-  with_server(() => {
-    record_theft()
-    _ = editor().put(
-      "/credentials/new",
-      credential.replace("Root", "New").replace("2020-01-01", "2027-03-02"),
-    )
-    query = rescue_query.replace("&signed_at=2026-01-01", "")
-    expect plan_for(query).int_at("steps.size") == 0
-    wait(24h)
-    expect plan_for(query).int_at("steps.size") == 2
-  })
-}
-
-test "a replacement has to be recorded, with no incident and no revocation" {
-  with_server(() => {
-    expect plan_for(rescue_query).status() == 404
-    record_theft()
-    stolen = plan_for(rescue_query.replace("new", "old"))
-    expect stolen.status() == 409 and stolen.text_at("error") == "unsafe_replacement"
-    unknown = plan_for(rescue_query.replace("new", "nobody"))
-    expect unknown.status() == 422 and unknown.text_at("field") == "with"
-
-    _ = revoke("new", "2089-01-01")
-    expect plan_for(rescue_query).text_at("error") == "unsafe_replacement"
-    _ = editor().put("/incidents/other", unauthorized("legacy", none))
-    expect plan_for(rescue_query.replace("new", "legacy")).text_at("error") == "unsafe_replacement"
-  })
-}
-
-test "a rescue refuses a parameter that's missing, blank, malformed or unknown" {
-  with_server(() => {
-    record_theft()
-    for (good, bad, field) in [
-      ("with=new&", "", "with"),
-      ("with=new", "with=", "with"),
-      ("with=new", "with=a%20b", "with"),
-      ("digest=sha256&", "", "digest"),
-      ("sha256", "SHA-2", "digest"),
-      ("authority=Clock%20Co&", "", "authority"),
-      ("Clock%20Co", "%20", "authority"),
-      ("2026-01-01", "", "signed_at"),
-      ("2026-01-01", "2026-02-30", "signed_at"),
-      ("signed_at", "signed", "signed"),
-      ("with=new", "with=new&cutoff=", "cutoff"),
-      ("2027-01-01", "2023-12-31", "at"),
-    ] {
-      reply = plan_for(rescue_query.replace(good, bad))
-      expect reply.status() == 400 and reply.text_at("field") == field
-    }
-  })
-}
 
 fn record_unstamped_driver() {
   _ = put_file("e.exe", "legacy", none)
   _ = put_model("e", ["win11"])
   expect put_release("e-1", "e.exe", ["e"], ["win11"]).status() == 201
-}
-
-test "a credential can rescue its own files, by a signing from before its cutoff" {
-  with_server(() => {
-    record_theft()
-    record_unstamped_driver()
-    path = "/credentials/legacy/rescue?with=legacy&digest=sha256&authority=Clock%20Co&signed_at=2026-01-01"
-    expiry = reader().get(path)
-    for field in ["cutoff", "at"] { expect expiry.text_at(field) == "2090-01-01T00:00:00.000Z" }
-    expect rows_of(expiry, "steps", ["release"]) == ["b-1", "a-1", "a-2", "e-1"]
-    expect expiry.json_at("steps.3.files") == `[{"file":"e.exe","after":[]}]`
-
-    too_late = reader().get("{path}&cutoff=2026-01-01&at=2027-01-01")
-    expect too_late.json_at("steps") == "[]"
-    expect too_late.json_at("unrescued.5")
-      == `{"model":"e","system":"win11","reason":"not_accepted"}`
-  })
 }
 
 const files_a = `[{"file":"a2.exe","after":["core.dll"]}]`
@@ -434,129 +309,6 @@ fn record_models_to_skip() {
 
 fn plan_skipping(ids: Str) -> Reply { plan_for("{rescue_query}&skip={ids}") }
 
-// The reply to `rescue_query` that has these steps, and these rows in `unrescued`.
-fn plan_of(steps: List<Text>, unrescued: List<Text>) -> Text {
-  `{"cutoff":"2024-01-01T00:00:00.000Z","at":"2027-01-01T00:00:00.000Z","incidents_not_covered":[],`
-    + `"other_cutoffs":[],"steps":[`
-    + steps.join(",")
-    + `],"unrescued":[`
-    + unrescued.join(",")
-    + "]}"
-}
-
-fn skipped_on(system_id: Str, model: Str) -> Text {
-  json.object().put("model", model).put("system", system_id).put("reason", "skipped").finish()
-}
-
-const a_not_accepted = `{"model":"a","system":"win7","reason":"not_accepted"}`
-const d_no_release = `{"model":"d","system":"win11","reason":"no_release"}`
-
-const step_p =
-  `{"release":"p-1","rescues":[{"model":"p1","system":"win11"},{"model":"p2","system":"win11"}],`
-    + `"systems":["win11"],"files":[{"file":"ui.dll","after":[]},{"file":"p.exe","after":["ui.dll"]}]}`
-
-const step_q = `{"release":"q-1","rescues":[{"model":"q","system":"win11"}],`
-  + `"systems":["win11"],"files":[{"file":"q.exe","after":["ui.dll"]}]}`
-
-const step_q_alone = `{"release":"q-1","rescues":[{"model":"q","system":"win11"}],`
-  + `"systems":["win11"],"files":[{"file":"ui.dll","after":[]},{"file":"q.exe","after":["ui.dll"]}]}`
-
-test "a skipped model gets no step, and a file that's still needed moves to the next one" {
-  with_server(() => {
-    record_models_to_skip()
-    whole = plan_of([step_p, step_q], [a_not_accepted, d_no_release])
-    expect plan_for(rescue_query).body == whole
-
-    left: List<Text> = [
-      a_not_accepted,
-      d_no_release,
-      skipped_on("win11", "p1"),
-      skipped_on("win11", "p2"),
-    ]
-    for ids in ["p1,p2", "p2,p1", "p1%2Cp2"] {
-      expect plan_skipping(ids).body == plan_of([step_q_alone], left)
-    }
-
-    expect plan_skipping("p1,p2,q").body == plan_of([], left + [skipped_on("win11", "q")])
-    expect plan_skipping("a,c,d").body == whole
-    expect plan_for(rescue_query).body == whole
-  })
-}
-
-test "a file that only a skipped model needs isn't signed" {
-  with_server(() => {
-    record_models_to_skip()
-    query = rescue_query.replace("new", "legacy")
-    older = `{"release":"a-1","rescues":[{"model":"a","system":"win7"}],"systems":["win7"],`
-      + `"files":[{"file":"core.dll","after":[]},{"file":"a1.exe","after":["core.dll"]}]}`
-    expect plan_for(query).body == plan_of([step_p, older, step_q], [d_no_release])
-    expect plan_for("{query}&skip=a").body
-      == plan_of([step_p, step_q], [skipped_on("win7", "a"), d_no_release])
-  })
-}
-
-test "a skipped model that shares another's step is rescued by it" {
-  with_server(() => {
-    record_models_to_skip()
-    plan = plan_skipping("p1,q")
-    expect plan.body == plan_of([step_p], [a_not_accepted, d_no_release, skipped_on("win11", "q")])
-
-    expect send_step("p-1", step_body("-r3", plan.json_at("steps.0.files"))).status() == 201
-    expect plan_for(rescue_query).body == plan_of([step_q_alone], [a_not_accepted, d_no_release])
-  })
-}
-
-test "a plan that skips models can be recorded, and they can be rescued later" {
-  with_server(() => {
-    record_models_to_skip()
-    reply = send_step("q-1", step_body("-r3", plan_skipping("p1,p2").json_at("steps.0.files")))
-    expect reply.status() == 201 and reply.text_at("id") == "q-1-r3"
-    expect plan_for(rescue_query).body == plan_of([step_p], [a_not_accepted, d_no_release])
-  })
-}
-
-test "skip has to be 1 to 200 different models that are recorded" {
-  with_server(() => {
-    record_models_to_skip()
-    most = List.filled_by(200, number => "m{number}").join(",")
-    for (ids, status) in [
-      ("p1,nobody", 422),
-      ("P1", 422),
-      (most, 422),
-      ("{most},p1", 400),
-      ("", 400),
-      ("%20", 400),
-      ("p1,,p2", 400),
-      ("p1,", 400),
-      ("p1,%20p2", 400),
-      ("x".repeat(101), 400),
-      ("p1,p1", 400),
-      ("nobody,nobody", 400),
-      ("p1&skip=p2", 400),
-    ] {
-      reply = plan_skipping(ids)
-      expect reply.status() == status and reply.text_at("field") == "skip"
-    }
-
-    expect impact_of("skip=p1").status() == 400
-    expect reader().get("/credentials/nobody/rescue?{rescue_query}&skip=nobody").status() == 404
-    expect plan_for("{rescue_query.replace("new", "old")}&skip=nobody").status() == 422
-  })
-}
-
-test "200 models with the longest ids can be skipped" {
-  with_server(() => {
-    record_theft()
-    ids = List.filled_by(200, number => number.zero_pad(100))
-    for id in ids { _ = put_model(id, ["win11"]) }
-    expect put_release("long", "c1.exe", ids, ["win11"]).status() == 201
-    expect plan_skipping(ids.join("%2C")).body == plan_of(
-      [step_b, step_a],
-      ids.map(id => skipped_on("win11", id)) + [a_not_accepted, d_no_release],
-    )
-  })
-}
-
 fn suspect_theft(id: Str, stolen: Str, since: Str) {
   evidence = json.object().put("kind", "suspected_theft").put("since", "{since}T00:00:00Z")
   report = json.object().put("credential", stolen).object("evidence", evidence)
@@ -626,23 +378,6 @@ test "with both of a driver's credentials stolen, each impact strands its model"
     expect one_theft.json_at("other_cutoffs") == "[{old_cutoff}]"
     expect report_on("x", "impact").json_at("other_cutoffs") == "[{old_cutoff},{y_cutoff}]"
     expect rows_of(report_on("y", "impact"), "other_cutoffs", ["credential"]) == ["old", "x"]
-  })
-}
-
-test "a plan for a credential that expires also rescues what another's theft strands" {
-  with_server(() => {
-    record_theft()
-    expect send_step("b-1", step_body("-r1", files_b)).status() == 201
-    expect send_step("a-2", step_body("-r1", files_a)).status() == 201
-    record_unstamped_driver()
-    query = "with=legacy&digest=sha256&authority=Clock%20Co&signed_at=2026-01-01"
-    expiry = reader().get("/credentials/legacy/rescue?{query}")
-    expect rows_of(expiry, "steps", ["release"]) == ["a-1", "e-1"]
-    expect rows_of(expiry, "steps.0.files", ["file"]) == ["core.dll", "a1.exe"]
-
-    too_late = reader().get("/credentials/legacy/rescue?{query}&cutoff=2026-01-01&at=2027-01-01")
-    expect rows_of(too_late, "unrescued", ["model", "system", "reason"])
-      == ["a win7 not_accepted", "d win11 no_release", "e win11 not_accepted"]
   })
 }
 
@@ -740,27 +475,6 @@ test "a step whose release has no date can be repeated, but can't add anything" 
     expect again.status() == 200 and again.body == undated.body
     expect send_step("b-1", shallow.replace("}]", `},{"file":"b.sys","after":[]}]`)).status() == 409
     expect files_and_releases() == before
-  })
-}
-
-test "a plan's authority has to be one that a system lists, and every other refusal comes first" {
-  with_server(() => {
-    record_theft()
-    mistyped = rescue_query.replace("Clock", "clock")
-    reply = plan_for(mistyped)
-    expect reply.status() == 422
-    expect reply.text_at("error") == "unknown_authority" and reply.text_at("field") == "authority"
-
-    stolen = plan_for(mistyped.replace("new", "old"))
-    expect stolen.status() == 409 and stolen.text_at("error") == "unsafe_replacement"
-    expect plan_for(mistyped.replace("new", "nobody")).text_at("field") == "with"
-    expect plan_for("{mistyped}&skip=nobody").text_at("field") == "skip"
-    expect plan_for("{mistyped}&cutoff=2028-01-01").text_at("field") == "at"
-    expect reader().get("/credentials/nobody/rescue?{mistyped}").status() == 404
-
-    put_new("/systems/lab", `{"accepts":[],"timestamp_authorities":["Lab Clock"]}`)
-    expect plan_for(rescue_query.replace("Clock%20Co", "Lab%20Clock")).status() == 200
-    expect send_step("b-1", step_body("-r1", files_b).replace("Clock", "clock")).status() == 201
   })
 }
 

@@ -61,6 +61,15 @@ pub fn theft(stolen: Str, since_day: Str, note: Str = "") -> Text {
   json.object().put("credential", stolen).put("note", note).object("evidence", evidence).finish()
 }
 
+pub data StepFile is Json { file: Text, after: List<Text> = [] }
+
+pub data StepBody is Json {
+  suffix: Text = "-r1",
+  signing: SigningBody = signing("new", "2026-01-01"),
+  systems: List<Text> = ["win11"],
+  files: List<StepFile>,
+}
+
 // ## Writing records
 
 pub fn put_credential(id: Str, body: CredentialBody = CredentialBody {}) -> Reply {
@@ -105,6 +114,10 @@ pub fn put_release(
 
 pub fn put_incident(id: Str, report: Str) -> Reply { editor().put("/incidents/{id}", report) }
 
+pub fn send_step(release: Str, step: StepBody, sender: TestClient = editor()) -> Reply {
+  sender.post("/releases/{release}/reissue", json.encode(step))
+}
+
 // ## Asking questions
 
 pub fn get_recommendation(id: Str) -> Reply { reader().get("/credentials/{id}/recommendation") }
@@ -115,6 +128,35 @@ pub fn get_impact(id: Str, query: Str = "at=2027-01-01") -> Reply {
 
 pub fn get_timeline(id: Str, query: Str = "at=2027-01-01") -> Reply {
   reader().get("/credentials/{id}/timeline?{query}")
+}
+
+// Each value is as it's written in the URL, and one that's none is left out.
+pub data PlanQuery {
+  replacement: Text? = "new",
+  digest: Text? = "sha256",
+  authority: Text? = "Clock%20Co",
+  signed_at: Text? = "2026-01-01",
+  cutoff: Text? = none,
+  at: Text? = "2027-01-01",
+  skip: Text? = none,
+}
+
+pub fn PlanQuery.text(self) -> Text {
+  params: List<(Text, Text?)> = [
+    ("with", @replacement),
+    ("digest", @digest),
+    ("authority", @authority),
+    ("signed_at", @signed_at),
+    ("cutoff", @cutoff),
+    ("at", @at),
+    ("skip", @skip),
+  ]
+
+  params.filter_map(((name, value)) => value.map(given => "{name}={given}")).join("&")
+}
+
+pub fn get_plan(id: Str, query: PlanQuery = PlanQuery {}) -> Reply {
+  reader().get("/credentials/{id}/rescue?{query.text()}")
 }
 
 // ## Reading replies
@@ -131,4 +173,15 @@ pub fn is_in_the_future(reply: Reply, field: Str) -> Bool {
 
 pub fn moment_at(reply: Reply, field: Str) -> Moment {
   time.parse(reply.text_at(field)) else panic("it isn't a time")
+}
+
+// Returns some fields of each item in one of the reply's lists, with spaces between.
+pub fn rows_of(reply: Reply, list: Str, fields: List<Text>) -> List<Text> {
+  List.filled_by(reply.int_at("{list}.size"), at => {
+    fields.map(field => reply.json_at("{list}.{at}.{field}").replace(`"`, "")).join(" ")
+  })
+}
+
+pub fn files_of_first_step(plan: Reply) -> List<StepFile> {
+  json.try_decode<List<StepFile>>(plan.json_at("steps.0.files")) else panic("they aren't files")
 }
