@@ -65,8 +65,6 @@ fn unauthorized(signer: Str, day: Str?) -> Text {
   `{"credential":"` + signer + `","evidence":` + evidence + "}"
 }
 
-fn impact_of(query: Str) -> Reply { reader().get("/credentials/old/impact?{query}") }
-
 fn put_new(path: Str, body: Str) { expect editor().put(path, body).status() == 201 }
 
 // "old" was stolen in 2024. Only win11 accepts "new", and both systems accept "legacy".
@@ -109,8 +107,6 @@ const rescue_query =
 
 fn plan_for(query: Str) -> Reply { reader().get("/credentials/old/rescue?{query}") }
 
-const left_stranded = `[{"model":"a","system":"win7","reason":"not_accepted"},{"model":"d","system":"win11","reason":"no_release"}]`
-
 fn record_unstamped_driver() {
   _ = put_file("e.exe", "legacy", none)
   _ = put_model("e", ["win11"])
@@ -137,162 +133,6 @@ fn send_step(release: Str, body: Str) -> Reply {
 }
 
 fn files_and_releases() -> Text { reader().get("/files").body + reader().get("/releases").body }
-
-test "recording a plan's steps leaves just its unrescued models stranded" {
-  with_server(() => {
-    record_theft()
-    body = step_body("-r1", files_b)
-    first = send_step("b-1", body)
-    expect first.status() == 201
-    expect first.body
-      == `{"id":"b-1-r1","package":"b1.exe-r1","models":["b","bx"],"systems":["win11"],"released_at":"2024-04-01T00:00:00.000Z"}`
-    again = send_step("b-1", body)
-    expect again.status() == 200 and again.body == first.body
-    expect send_step("b-1", body.replace("2026-01-01", "2026-01-02")).status() == 409
-    expect send_step("a-2", step_body("-r1", files_a)).status() == 201
-
-    kill()
-    start([])
-    expect reader().get("/files/a2.exe-r1").body
-      == `{"id":"a2.exe-r1","signings":[{"credential":"new","digest":"sha256","timestamp":`
-        + `{"authority":"Clock Co","time":"2026-01-01T00:00:00.000Z"}}],"contains":["core.dll-r1","font.dll"],"level":1}`
-    expect reader().get("/releases/a-2").text_at("package") == "a2.exe"
-    expect impact_of("at=2027-01-01").json_at("stranded_models")
-      == `[{"model":"d","system":"win11","has_driver_today":false},{"model":"a","system":"win7","has_driver_today":true}]`
-    left = plan_for(rescue_query)
-    expect left.json_at("steps") == "[]" and left.json_at("unrescued") == left_stranded
-  })
-}
-
-test "a step that's refused records nothing" {
-  with_server(() => {
-    record_theft()
-    put_new("/files/b1.exe-r2", `{"signings":[]}`)
-    _ = put_release("b-1-r3", "b1.exe", ["b", "bx"], ["win11"])
-    before = files_and_releases()
-
-    too_early = step_body("-r1", files_a)
-    expect send_step("a-2", too_early).status() == 422
-    expect reader().post("/releases/a-2/reissue", too_early).status() == 403
-    expect send_step("a-9", too_early).status() == 404
-
-    taken_file = send_step("b-1", step_body("-r2", files_b))
-    expect taken_file.status() == 409 and taken_file.text_at("field") == "files[2].file"
-    expect send_step("b-1", step_body("-r3", files_b)).status() == 409
-    expect files_and_releases() == before
-  })
-}
-
-test "a step that doesn't fit its release is told which field is wrong" {
-  with_server(() => {
-    record_theft()
-    put_new("/files/b.sys-r1", `{"signings":[]}`)  // Each of these refusals comes before its 409.
-    core = `{"file":"core.dll","after":[]}`
-    package = `{"file":"b1.exe","after":["b.sys","core.dll"]}`
-    for (good, bad, status, field) in [
-      (`"new"`, `"nobody"`, 422, "signing.credential"),
-      (`"win11"`, `"win11","win7"`, 422, "systems[1]"),
-      (`"win11"`, `"win12"`, 422, "systems[0]"),
-      (core, core.replace("core", "font"), 422, "files[1].file"),
-      (core, core.replace("core", "unknown"), 422, "files[1].file"),
-      (core, core.replace("[]", `["b.sys"]`), 422, "files[1].after[0]"),
-      ("{core},{package}", "{package},{core}", 422, "files[1].after[1]"),
-      (",{package}", "", 422, "files"),
-      ("-r1", "", 400, "suffix"),
-      ("-r1", "/r1", 400, "suffix"),
-      ("-r1", "x".repeat(93), 400, "suffix"),
-      (core, "{core},{core}", 400, "files"),
-      ("2026-01-01T00:00:00Z", "9999-12-31T23:00:00-08:00", 400, "signing.timestamp.time"),
-    ] {
-      reply = send_step("b-1", step_body("-r1", files_b).replace(good, bad))
-      expect reply.status() == status and reply.text_at("field") == field
-    }
-
-    expect send_step("b-1", step_body("x".repeat(92), files_b)).status() == 201
-    expect send_step("x".repeat(98), step_body("-r1", files_b)).status() == 400
-  })
-}
-
-test "a step is taken even if it won't install, and is new if any of its records is" {
-  with_server(() => {
-    record_theft()
-    shallow = step_body("-r1", `[{"file":"b1.exe","after":[]}]`).replace(`"new"`, `"old"`)
-    expect send_step("b-1", shallow).status() == 201
-    expect reader().get("/files/b1.exe-r1").json_at("contains") == `["b.sys","core.dll"]`
-    expect send_step("b-1", shallow.replace("}]", `},{"file":"b.sys","after":[]}]`)).status() == 201
-
-    expect editor().delete("/releases/b-1-r1").status() == 204
-    expect send_step("b-1", step_body("-r1", "[]")).status() == 201
-    expect send_step("b-1", shallow).status() == 200
-  })
-}
-
-test "a package that has both a file and its copy gets that copy once" {
-  with_server(() => {
-    record_theft()
-    _ = send_step("b-1", step_body("-r1", files_b))
-    _ = put_file("a2.cab", "old", none, ["core.dll", "font.dll", "core.dll-r1"])
-    _ = put_release("a-3", "a2.cab", ["a"], ["win11"])
-    expect send_step("a-3", step_body("-r1", files_a.replace("exe", "cab"))).status() == 201
-    expect reader().get("/files/a2.cab-r1").json_at("contains") == `["core.dll-r1","font.dll"]`
-  })
-}
-
-const records_of_b = [
-  "/files/b.sys-r1", "/files/core.dll-r1", "/files/b1.exe-r1", "/releases/b-1-r1",
-]
-
-// This runs many times, each with another fault.
-test "whatever fails, a step is recorded whole or not at all" {
-  set_time_limit(120s)
-  with_server(() => {
-    record_theft()
-    body = step_body("-r1", files_b)
-    reply = simulate(() => send_step("b-1", body))
-    found = records_of_b.count(path => reader().get(path).status() == 200)
-    expect found == 4 or (found == 0 and reply.end is not :status(201))
-    expect send_step("b-1", body).status() == if found == 0 { 201 } else { 200 }
-  })
-}
-
-// Just the release b-1, since a shorter scene is tried in more orders.
-fn record_release_b() {
-  put_new("/credentials/new", credential)
-  put_new("/systems/win11", system_table)
-  for id in ["b.sys", "core.dll"] { _ = put_file(id, "new", none) }
-  _ = put_file("b1.exe", "new", none, ["b.sys", "core.dll"])
-  expect put_release("b-1", "b1.exe", [], ["win11"]).status() == 201
-}
-
-test "when editors record a step at once, one signing gets all of its copies" {
-  with_server(() => {
-    record_release_b()
-    days = ["2026-01-01", "2026-01-01", "2026-01-02"]
-    statuses = simulate(only: [], () => tasks.map_index(3, i => {
-      body = step_body("-r1", files_b).replace("2026-01-01", days[i])
-      signed_in(if i == 0 { "ann" } else { "bo" }).post("/releases/b-1/reissue", body).status()
-    }))
-
-    expect statuses == [201, 200, 409] or statuses == [200, 201, 409] or statuses == [409, 409, 201]
-    winner = days[statuses.find(201) else panic("nobody won")]
-    for path in records_of_b[..3] {
-      expect reader().get(path).text_at("signings.0.timestamp.time").starts_with(winner)
-    }
-  })
-}
-
-test "when a copy is deleted just as a step needs it, only one of the two happens" {
-  with_server(() => {
-    record_release_b()
-    _ = put_file("core.dll-r1", "new", "2025-06-01")
-    statuses = simulate(only: [], () => tasks.map_index(2, i => {
-      if i == 0 { return signed_in("bo").delete("/files/core.dll-r1").status() }
-      send_step("b-1", step_body("-r1", `[{"file":"b1.exe","after":["core.dll"]}]`)).status()
-    }))
-
-    expect statuses == [204, 422] or statuses == [409, 201]
-  })
-}
 
 // Goes on from a recorded rescue. p-1 and q-1 share a file, and p-1 is for two models.
 fn record_models_to_skip() {
@@ -355,51 +195,6 @@ fn rows_of(reply: Reply, list: Str, fields: List<Text>) -> List<Text> {
 fn reissue_by(signer: Str, release: Str, package: Str) -> Reply {
   body = step_body("-r4", `[{"file":"` + package + `","after":[]}]`)
   send_step(release, body.replace(`"new"`, json.quote(signer)))
-}
-
-const old_cutoff = `{"credential":"old","cutoff":"2024-01-01T00:00:00.000Z"}`
-const y_cutoff = `{"credential":"y","cutoff":"2024-09-01T00:00:00.000Z"}`
-
-test "with both of a driver's credentials stolen, each impact strands its model" {
-  with_server(() => {
-    record_twice_signed_driver()
-    one_theft = report_on("x", "impact")
-    expect not rows_of(one_theft, "stranded_models", ["model"]).has("m")
-
-    suspect_theft("y-theft", "y", "2024-09-01")
-    for id in ["x", "y"] {
-      reply = report_on(id, "impact")
-      expect rows_of(reply, "stranded_models", ["model", "system", "has_driver_today"])
-        == ["d win11 false", "m win11 true", "p1 win11 true", "p2 win11 true", "a win7 true"]
-      expect rows_of(reply, "repairs", ["file"]).has("m.exe")
-      expect reply.json_at("incidents_not_covered") == "[]"
-    }
-
-    expect one_theft.json_at("other_cutoffs") == "[{old_cutoff}]"
-    expect report_on("x", "impact").json_at("other_cutoffs") == "[{old_cutoff},{y_cutoff}]"
-    expect rows_of(report_on("y", "impact"), "other_cutoffs", ["credential"]) == ["old", "x"]
-  })
-}
-
-test "a timeline and a plan count the other thefts too, even after a step by a stolen credential" {
-  with_server(() => {
-    record_twice_signed_driver()
-    suspect_theft("y-theft", "y", "2024-09-01")
-    losses = report_on("x", "timeline")
-    expect rows_of(losses, "regardless.stranded_models", ["model"]) == ["d", "p1", "p2", "a"]
-    expect rows_of(losses, "steps", ["cutoff"]) == ["2025-01-01T00:00:00.000Z"]
-    expect rows_of(losses, "steps.0.loses.stranded_models", ["model"]) == ["m"]
-    expect rows_of(losses, "steps.0.loses.broken_releases", ["release"]) == ["m-1"]
-
-    plan = report_on("x", "rescue")
-    expect rows_of(plan, "steps", ["release"]) == ["p-1", "m-1"]
-    for reply in [losses, plan] {
-      expect reply.json_at("other_cutoffs") == "[{old_cutoff},{y_cutoff}]"
-    }
-
-    expect reissue_by("y", "m-1", "m.exe").status() == 201
-    expect rows_of(report_on("x", "impact"), "stranded_models", ["model"]).has("m")
-  })
 }
 
 // u-1, from 2024, is for g and h, and g-9, from 2025, is for g. "spare" signs both again on one

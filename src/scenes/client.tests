@@ -185,3 +185,6 @@ pub fn rows_of(reply: Reply, list: Str, fields: List<Text>) -> List<Text> {
 pub fn files_of_first_step(plan: Reply) -> List<StepFile> {
   json.try_decode<List<StepFile>>(plan.json_at("steps.0.files")) else panic("they aren't files")
 }
+
+// Everything that a step could change, to compare before and after one.
+pub fn files_and_releases() -> Text { reader().get("/files").body + reader().get("/releases").body }
