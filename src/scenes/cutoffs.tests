@@ -25,6 +25,22 @@ test "the recommended cutoff follows the incidents" {
   })
 }
 
+test "of two incidents that tie, the first id is the basis, unless a revocation ties too" {
+  with_server(() => {
+    expect_created(put_credential("t"))
+    for id in ["t-b", "t-a"] { expect_created(put_incident(id, theft("t", "2024-03-01"))) }
+    a_day_late = "cutoff=2024-03-02&at=2027-01-01"
+    expect get_recommendation("t").body
+      == `{"cutoff":"2024-03-01T00:00:00.000Z","basis":"incident","incident":"t-a","revocation_misses":[]}`
+    expect get_impact("t", a_day_late).json_at("incidents_not_covered") == `["t-a","t-b"]`
+
+    expect_created(put_revocation("t", "2024-03-01"))
+    expect get_recommendation("t").body
+      == `{"cutoff":"2024-03-01T00:00:00.000Z","basis":"revocation","revocation_misses":[]}`
+    expect get_impact("t", a_day_late).json_at("incidents_not_covered") == "[]"
+  })
+}
+
 // This runs many times, each with another fault: a crash, a power loss, a full disk or a failed
 // sync.
 test "whatever fails, the recommended cutoff covers every incident that was acknowledged" {

@@ -1,9 +1,9 @@
 // What a cutoff would break, as an impact, a timeline and a credential's coverage show it.
-import server/scenarios
+import server/scenarios { Reply }
 import ./client {
-  CredentialBody, expect_created, get_impact, get_timeline, is_refused, put_credential, put_file,
-  put_incident, put_model, put_release, put_revocation, put_system, reader, start_of, unauthorized,
-  with_server,
+  CredentialBody, expect_created, get_impact, get_recommendation, get_timeline, is_refused,
+  put_credential, put_file, put_incident, put_model, put_release, put_revocation, put_system,
+  reader, rows_of, start_of, theft, unauthorized, with_server,
 }
 
 with scenarios
@@ -49,10 +49,10 @@ test "with no cutoff given, the impact is that of the recommended one" {
       == `[{"release":"inkjet-2","system":"win10","installs_today":true}]`
 
     expect_created(put_incident("malware", unauthorized("old", "2023-06-01")))
-    theft = get_impact("old", "")
-    expect theft.text_at("cutoff") == "2023-06-01T00:00:00.000Z"
-    expect theft.text_at("at").starts_with("2027-03-01")
-    expect theft.json_at("incidents_not_covered") == "[]"
+    after_theft = get_impact("old", "")
+    expect after_theft.text_at("cutoff") == "2023-06-01T00:00:00.000Z"
+    expect after_theft.text_at("at").starts_with("2027-03-01")
+    expect after_theft.json_at("incidents_not_covered") == "[]"
     expect get_impact("old", "cutoff=2023-06-02").json_at("incidents_not_covered") == `["malware"]`
   })
 }
@@ -63,6 +63,48 @@ test "what's already broken is reported, and marked" {
     expect_created(put_revocation("new", "2024-01-01"))
     expect get_impact("old", "cutoff=2026-01-01").json_at("stranded_models")
       == `[{"model":"laser","system":"win10","has_driver_today":false}]`
+  })
+}
+
+// The model n has one driver, which the credential "n" signed on 2025-01-01.
+fn record_one_driver() {
+  expect_created(put_credential("n"))
+  expect_created(put_system("win11"))
+  expect_created(put_file("n.exe", "n", "2025-01-01"))
+  expect_created(put_model("n", ["win11"]))
+  expect_created(put_release("n-1", "n.exe", ["n"], ["win11"]))
+}
+
+fn stranded_in(impact: Reply) -> List<Text> {
+  rows_of(impact, "stranded_models", ["model", "has_driver_today"])
+}
+
+test "a renewal under the same id breaks what the old certificate signed" {
+  with_server(() => {
+    record_one_driver()
+    query = "cutoff=2026-06-01&at=2027-01-01"
+    expect stranded_in(get_impact("n", query)).is_empty()
+
+    expect put_credential("n", CredentialBody { valid_from: start_of("2026-01-01") }).status()
+      == 200
+    expect stranded_in(get_impact("n", query)) == ["n false"]
+
+    expect put_credential("n").status() == 200
+    expect stranded_in(get_impact("n", query)).is_empty()
+  })
+}
+
+test "an unauthorized signing with no timestamp spares earlier signings, and a theft doesn't" {
+  with_server(() => {
+    record_one_driver()
+    malware = put_incident("n-malware", unauthorized("n", none))
+    expect get_recommendation("n").text_at("cutoff") == malware.text_at("reported_at")
+    expect stranded_in(get_impact("n", "")).is_empty()
+
+    expect_created(put_incident("n-theft", theft("n", "2024-01-01")))
+    impact = get_impact("n", "")
+    expect impact.text_at("cutoff") == "2024-01-01T00:00:00.000Z"
+    expect stranded_in(impact) == ["n true"]
   })
 }
 

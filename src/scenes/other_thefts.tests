@@ -1,9 +1,9 @@
 // What an answer about one credential supposes of the others that have an incident.
 import server/scenarios
 import ./client {
-  StepBody, StepFile, expect_created, get_impact, get_plan, get_timeline, put_credential,
-  put_incident, put_model, put_release, put_signed_file, rows_of, send_step, signing, theft,
-  with_server,
+  CredentialBody, StepBody, StepFile, editor, expect_created, get_impact, get_plan,
+  get_recommendation, get_timeline, put_credential, put_incident, put_model, put_release,
+  put_revocation, put_signed_file, rows_of, send_step, signing, start_of, theft, with_server,
 }
 import ./stolen_credential { record_drivers, record_theft }
 
@@ -70,5 +70,28 @@ test "a timeline and a plan count the other thefts too, even after a step by a s
 
     // That reissue ties with its original, and its id sorts last.
     expect rows_of(get_plan("x"), "steps", ["release"]) == ["b-1", "a-2", "m-1-r1"]
+  })
+}
+
+test "a credential that expired before its theft is supposed to be revoked from its expiry" {
+  with_server(() => {
+    for id in ["y", "x", "t", "spare", "old"] {
+      expect_created(put_credential(id))
+      expect_created(put_incident("{id}-theft", theft(id, "2024-03-01")))
+    }
+
+    expect_created(put_credential("gone", CredentialBody { expires_at: start_of("2022-01-01") }))
+    expect_created(put_incident("gone-theft", theft("gone", "2023-01-01")))
+    expect get_impact("x").json_at("other_cutoffs.0")
+      == `{"credential":"gone","cutoff":"2022-01-01T00:00:00.000Z"}`
+
+    // A later revocation still counts as missing the theft.
+    revoked = put_revocation("gone", "2023-06-01")
+    expect revoked.status() == 201 and revoked.json_at("revocation_misses") == `["gone-theft"]`
+    expect get_recommendation("gone").body
+      == `{"cutoff":"2022-01-01T00:00:00.000Z","basis":"expiry","revocation_misses":["gone-theft"]}`
+
+    expect editor().delete("/incidents/gone-theft").status() == 204
+    expect rows_of(get_impact("x"), "other_cutoffs", ["credential"]) == ["old", "spare", "t", "y"]
   })
 }

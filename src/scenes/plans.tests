@@ -117,6 +117,23 @@ test "a replacement has to be recorded, with no incident and no revocation" {
   })
 }
 
+test "deleting a credential forgets its revocation, so a plan can use it again" {
+  with_server(() => {
+    record_theft()
+    expect_created(put_credential("gone", CredentialBody { expires_at: start_of("2022-01-01") }))
+    expect_created(put_revocation("gone", "2023-06-01"))
+    query = PlanQuery { replacement: "gone" }
+    expect is_unsafe(query)
+
+    expect editor().delete("/credentials/gone").status() == 204
+    expect is_refused(get_plan("old", query), 422, "with")
+
+    again = put_credential("gone")
+    expect again.status() == 201 and not again.contains("revoked_from")
+    expect get_plan("old", query).status() == 200
+  })
+}
+
 test "a rescue refuses a parameter that's missing, blank, malformed or unknown" {
   with_server(() => {
     record_theft()

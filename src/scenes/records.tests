@@ -4,7 +4,7 @@ import server/scenarios { kill, start, wait }
 import ./client {
   CredentialBody, SigningBody, editor, expect_created, is_refused, other_editor, put_credential,
   put_file, put_incident, put_model, put_release, put_revocation, put_signed_file, put_system,
-  reader, start_of, unauthorized, with_server,
+  reader, rows_of, start_of, unauthorized, with_server,
 }
 
 with scenarios
@@ -84,6 +84,21 @@ test "a system's table is recorded, replaced and deleted" {
     expect reader().get("/systems").int_at("items.size") == 1
     expect editor().delete("/systems/win10").status() == 204
     expect reader().get("/systems/win10").status() == 404
+  })
+}
+
+test "a list has 1 to 1,000 records a page, and starts over unless `from` is a page's `next`" {
+  with_server(() => {
+    for id in ["win7", "win11", "lab"] { expect_created(put_system(id)) }
+    first = reader().get("/systems?limit=2")
+    expect rows_of(first, "items", ["id"]) == ["lab", "win11"]
+    second = reader().get("/systems?limit=2&from={first.text_at("next")}")
+    expect rows_of(second, "items", ["id"]) == ["win7"] and second.json_at("next") == "null"
+    expect reader().get("/systems?limit=2&from=win7").body == first.body
+
+    for (limit, status) in [(1000, 200), (0, 400), (1001, 400)] {
+      expect reader().get("/systems?limit={limit}").status() == status
+    }
   })
 }
 

@@ -3,7 +3,7 @@ import json
 import server/scenarios { Reply }
 import ./client {
   PlanQuery, StepBody, expect_created, files_of_first_step, get_impact, get_plan, is_refused,
-  put_file, put_model, put_release, send_step, with_server,
+  put_file, put_model, put_release, rows_of, send_step, with_server,
 }
 import ./stolen_credential {
   a_not_accepted, d_no_release, plan_of, record_drivers, record_theft, step_a, step_b,
@@ -91,6 +91,27 @@ test "a skipped model that shares another's step is rescued by it" {
 
     expect_created(send_step("p-1", StepBody { files: files_of_first_step(plan) }))
     expect get_plan("old").body == plan_of([step_q_alone], [a_not_accepted, d_no_release])
+  })
+}
+
+test "once an older release serves a skipped model, no plan offers it the newer one" {
+  with_server(() => {
+    record_theft()
+    for id in ["j", "k"] { expect_created(put_model(id, ["win11"])) }
+    expect_created(put_file("j1.exe", "old", "2024-07-01"))
+    expect_created(put_file("j2.exe", "old", "2025-07-01"))
+    expect_created(put_release("j-1", "j1.exe", ["j", "k"], ["win11"]))
+    expect_created(put_release("j-2", "j2.exe", ["j"], ["win11"]))
+    whole = get_plan("old")
+    expect rows_of(whole, "steps", ["release"]) == ["j-1", "j-2"]
+    expect rows_of(whole, "steps.0.rescues", ["model"]) == ["k"]
+    expect rows_of(whole, "steps.1.rescues", ["model"]) == ["j"]
+
+    plan = plan_skipping("j")
+    expect rows_of(plan, "steps", ["release"]) == ["j-1"]
+    expect rows_of(plan, "steps.0.rescues", ["model"]) == ["j", "k"]
+    expect_created(send_step("j-1", StepBody { suffix: "-r6", files: files_of_first_step(plan) }))
+    expect get_plan("old").body == plan_of([], [])
   })
 }
 

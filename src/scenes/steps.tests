@@ -135,6 +135,26 @@ test "a step that doesn't fit its release is told which field is wrong" {
   })
 }
 
+test "an id that's too long gets 400 before a 404, but a copy that's only needed gets 422" {
+  with_server(() => {
+    record_theft()
+    long = "x".repeat(100)
+    expect_created(put_file(long, "old", none))
+    expect_created(put_file("outer", "old", none, [long]))
+    expect_created(put_release("bare", long, [], ["win11"]))
+    expect_created(put_release("packed", "outer", [], ["win11"]))
+
+    expect is_refused(
+      send_step("unknown", StepBody { files: [StepFile { file: long }] }),
+      400,
+      "suffix",
+    )
+    expect is_refused(send_step("bare", StepBody { files: [] }), 422, "files")
+    outer = StepFile { file: "outer", after: [long] }
+    expect is_refused(send_step("packed", StepBody { files: [outer] }), 422, "files[0].after[0]")
+  })
+}
+
 // ## Faults and races
 
 const records_of_b = [
