@@ -37,6 +37,9 @@ pub type Catalog {
   claim lists_models(@models, @state)
   claim lists_files(@files, @state)
   claim lists_releases(@releases, @files, @state)
+  claim every later in 0..@releases.size {
+    every earlier in 0..later { @releases[earlier].id != @releases[later].id }
+  }
 
 spec fn lists_models(models: [ListedModel], state: State) -> Bool {
   are_stored = every model in models {
@@ -81,11 +84,7 @@ spec fn lists_releases(releases: [ListedRelease], files: [ListedFile], state: St
       and release.released_at == row.released_at
   }
 
-  are_distinct = every later in 0..releases.size {
-    every earlier in 0..later { releases[earlier].id != releases[later].id }
-  }
-
-  are_stored and are_distinct and every id: Text {
+  are_stored and every id: Text {
     state.releases.row(id) is none or any release in releases { release.id == id }
   }
 }
@@ -128,11 +127,6 @@ pub fn Catalog.of(state: State) -> Catalog {
     systems: release.systems,
     released_at: release.released_at,
   })
-
-  // Without this step, the proof takes a long search.
-  prove every later in 0..releases.size {
-    every earlier in 0..later { releases[earlier].id != releases[later].id }
-  }
 
   Catalog {
     state: proof_only(state),

@@ -239,7 +239,6 @@ fn add_copies(edit state: State, step: SentStep) -> Bool {
 
   var is_new = false
   for at, signed in step.files {
-    invariant only_adds_files(old state, state) and adds_no_other_file(old state, state, step)
     invariant every i in 0..at { has_copy(state, step.files[i], step) }
 
     file = files.resolve(state, copy_of_file(state, signed, step))

@@ -106,7 +106,6 @@ pub fn list(forecast: Forecast, cutoff: Moment, goals: [Goal]) -> List<List<Plan
   positions = by_step(first, planned, goals.size)
   steps = positions.map(step => step.map(at => file_at(catalog, at, planned)))
 
-  prove spells_out(steps, positions, catalog, planned)
   proof signs_what_is_planned(steps, positions, catalog, first, planned)
   proof inner_files_lead(steps, positions, catalog, goals, first, planned)
   proof each_step_builds_its_package(steps, positions, catalog, goals, first, planned)
@@ -168,8 +167,8 @@ fn first_steps(catalog: Catalog, goals: [Goal], planned: Set<Size>) -> List<Int>
     first[goal.package] = min(first[goal.package], number)
   }
 
-  // Going from the outermost files inward, a file's step is final by the time that it's reached.
   for position in reverse 0..catalog.files.size {
+    // Going from the outermost files inward, a file's step is final by the time that it's reached.
     invariant every at in position..first.size {
       if planned.has(at) {
         every inner in catalog.files[at].inner { first[inner] <= first[at] }

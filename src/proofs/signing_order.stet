@@ -160,10 +160,6 @@ proof fn each_step_builds_its_package(
         or any outer in step { outer.after.has(step[i].file) }
     }
   } by {
-    prove every j in 0..step.size {
-      if files[positions[n][j]].inner.has(positions[n][i]) { step[j].after.has(step[i].file) }
-    }
-
     prove positions[n][i] == goals[n].package
       or any j in 0..step.size { files[positions[n][j]].inner.has(positions[n][i]) }
   }

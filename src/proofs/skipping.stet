@@ -138,12 +138,5 @@ proof fn choices_ignore_skip(
               and not meaning.would_accept(state, row.system, signing, question, plan.cutoff)
           })
     }
-  } by {
-    need = Need { model: row.model, system: row.system }
-    prove meaning.is_stranded(state, need.model, need.system, question, plan.cutoff)
-      == ((any step in plan.steps { step.rescues.has(need) })
-        or any it in plan.unrescued { it.model == need.model and it.system == need.system })
   }
-
-  meaning.newest_is_unique(state)
 }
